@@ -1,0 +1,15 @@
+# Notes
+
+## Open questions
+- Should an attribute that never differs stop the fit, or be left out of it? It stops the fit, and the failure names every such attribute. Leaving it out would predict, without a word, that changing it moves nobody. A caller can hold its weight at a value and fit the rest.
+- Should a rejected record stop the fit, or be skipped? It stops the fit, and the failure lists every such record, so that nothing is dropped unseen.
+- May the members of a nest compete less closely than other options? The spec says "more closely", so no: a dissimilarity is never above 1.
+
+## Rules that must always hold
+1. An option that's unavailable has a share of exactly zero, and has no effect on the others.
+2. A record that chose an unavailable option is never fitted, and I'm told its index. A sound record is never rejected.
+3. If an attribute never differs within any menu, I'm told that it can't be estimated.
+4. Predicted shares are between zero and one, and sum to one within rounding.
+5. The weights that I get are at a peak of the likelihood of my records. If the records don't settle them, I get a failure and not a number.
+6. Adding an option never raises the share of another.
+7. The units of my attributes, and the order of my records and options, don't change what's predicted.
