@@ -1,0 +1,143 @@
+// A model whose numbers are known, and what it predicts.
+
+part of choices
+
+import ./numeric/logit
+
+// Options that compete more closely with each other than with the rest. Members are options' names.
+pub data Nest { name: Text, members: List<Text> }
+
+// One of a model's numbers:
+// - The weight of an attribute is the utility of one more unit of it.
+// - The constant of an option is the utility that it has beyond its attributes.
+// - The dissimilarity of a nest is above 0 and at most 1. The lower it is, the more closely the
+//   members compete, and at 1 the nest makes no difference.
+pub type Parameter = weight(Text) | constant(Text) | dissimilarity(Text)
+
+pub Parameter is Shown {
+  fn text(self) -> Text {
+    match self {
+      :weight(attribute) => "the weight of {attribute}"
+      :constant(option) => "the constant of {option}"
+      :dissimilarity(nest) => "the dissimilarity of {nest}"
+    }
+  }
+}
+
+// A mistake in the description of a model.
+pub type ModelError = repeated(Parameter) | out_of_range(Parameter) | nested_twice(Text)
+
+pub ModelError is Shown {
+  fn text(self) -> Text {
+    match self {
+      :repeated(parameter) => "{parameter} is listed twice"
+      :out_of_range(:dissimilarity(nest)) =>
+        "the dissimilarity of {nest} must be above 0 and at most 1"
+      :out_of_range(parameter) => "{parameter} must be finite"
+      :nested_twice(option) => "{option} is in two nests"
+    }
+  }
+}
+
+// To save a model, keep its three lists, and give them to `Model.new` later.
+pub type Model {
+  pub readonly weights: List<(Text, F64)>,
+  pub readonly constants: List<(Text, F64)>,
+  pub readonly nests: List<(Nest, F64)>,
+  constant_of: Map<Text, F64>,
+  nest_of: Map<Text, Size>,
+}
+
+// Makes a model from known numbers: each attribute with its weight, options with their constants,
+// and nests with their dissimilarities.
+pub fn Model.new(
+  take weights: List<(Text, F64)>,
+  take constants: List<(Text, F64)> = [],
+  take nests: List<(Nest, F64)> = [],
+) -> Model fails ModelError {
+  check_values(weights.map(((name, value)) => (Parameter.weight(name), value)))
+  check_values(constants.map(((name, value)) => (Parameter.constant(name), value)))
+  check_values(nests.map(((nest, value)) => (Parameter.dissimilarity(nest.name), value)))
+  nest_of = index_members(nests.map(((nest, _)) => nest))
+  constant_of = Map.of_pairs(constants)
+  Model { weights, constants, nests, constant_of, nest_of }
+}
+
+// Returns the probability that each option is chosen, in the menu's order. An option whose name the
+// model doesn't know is in no nest, and is judged by its attributes alone.
+pub fn Model.shares(self, menu: [Option]) -> List<F64> fails MenuError {
+  claim if succeeds { result.size == menu.size }
+  claim if succeeds {
+    every at in 0..menu.size { menu[at].is_available or result[at] == 0.0 }
+  }
+
+  claim (fails :nothing_available) == every option in menu { not option.is_available }
+  tested claim if succeeds {
+    every share in result { 0.0 <= share <= 1.0 }
+  }
+
+  tested claim if succeeds {
+    result.sum().is_near(1.0, 4.0 * F64(menu.size) * F64.epsilon())
+  }
+
+  check_menu(menu, @weights.size)
+  var offers = List<logit.Offer>()
+  for at, option in menu {
+    if not option.is_available { continue }
+    utility = @utility(option)
+    if not utility.is_finite() { fail :utility_overflows(at) }
+    offers.push(logit.Offer { utility, nest: @nest_of.get(option.name) })
+  }
+
+  spread(logit.probabilities(offers, @nests.map(((_, value)) => value)), menu)
+}
+
+// Returns an option's constant, which is 0 unless it was given one.
+pub fn Model.constant(self, option: Str) -> F64 { @constant_of.get(option) else 0.0 }
+
+fn Model.utility(self, option: Option) -> F64 {
+  var total = @constant(option.name)
+  for at, (_, weight) in @weights { total += weight * option.attributes[at] }
+  total
+}
+
+// Deals out the probabilities to the available options, and gives the others zero.
+fn spread(probabilities: [F64], menu: [Option]) -> List<F64> {
+  var shares = List.filled(menu.size, 0.0), next = 0
+  for at, option in menu {
+    if option.is_available {
+      shares[at] = probabilities[next]
+      next += 1
+    }
+  }
+
+  shares
+}
+
+fn check_values(values: [(Parameter, F64)]) fails ModelError {
+  check_distinct(values.map(((parameter, _)) => parameter))
+  for (parameter, value) in values {
+    is_allowed = if parameter is :dissimilarity(_) { 0.0 < value <= 1.0 } else { value.is_finite() }
+    if not is_allowed { fail :out_of_range(parameter) }
+  }
+}
+
+fn check_distinct(parameters: [Parameter]) fails ModelError {
+  var seen = Set<Parameter>()
+  for parameter in parameters {
+    if seen.has(parameter) { fail :repeated(parameter) }
+    seen.add(parameter)
+  }
+}
+
+// Returns the index of each member's nest.
+fn index_members(nests: [Nest]) -> Map<Text, Size> fails ModelError {
+  var nest_of = Map<Text, Size>()
+  for at, nest in nests {
+    for member in nest.members {
+      if nest_of.get_or_insert(member, at) != at { fail :nested_twice(member) }
+    }
+  }
+
+  nest_of
+}

@@ -1,0 +1,50 @@
+// The formulas for the probability of a choice.
+
+// An available option. Its nest is an index into the list of dissimilarities.
+pub data Offer { utility: F64, nest: Size? }
+
+// Replaces each utility u by its probability, which is in proportion to exp(u / dissimilarity).
+// Returns the utility of the group as a whole, which is also called its log-sum.
+pub fn soften(edit utilities: [F64], dissimilarity: F64) -> F64 {
+  // Measuring from the best keeps every exponential at or below 1, and their total at or above it.
+  var best = -F64.infinity(), total = 0.0
+  for utility in utilities { best = max(best, utility) }
+  for edit utility in utilities {
+    utility = if utility == best { 1.0 } else { ((utility - best) / dissimilarity).exp() }
+    total += utility
+  }
+
+  for edit utility in utilities { utility /= total }
+  best + dissimilarity * total.ln()
+}
+
+// Returns the indexes of the offers in each nest, and then of each other offer by itself.
+pub fn groups(nests: [Size?]) -> List<List<Size>> {
+  var nested = Map<Size, List<Size>>(), alone = List<List<Size>>()
+  for at, nest in nests {
+    if nest is some(key) { nested.get_or_insert(key, []).push(at) } else { alone.push([at]) }
+  }
+
+  nested.values() + alone
+}
+
+// Returns each offer's probability: that of its group, times its own within the group.
+pub fn probabilities(offers: [Offer], dissimilarities: [F64]) -> List<F64> {
+  // A nest's log-sum would be lost to rounding if it were added to a large common utility.
+  best = offers.map(offer => offer.utility).max() else return []
+  grouped = groups(offers.map(offer => offer.nest))
+  var shares = List.filled(offers.size, 0.0), between = List<F64>()
+  for members in grouped {
+    dissimilarity = if offers[members[0]].nest is some(nest) { dissimilarities[nest] } else { 1.0 }
+    var within = members.map(at => offers[at].utility - best)
+    between.push(soften(edit within, dissimilarity))
+    for place, at in members { shares[at] = within[place] }
+  }
+
+  _ = soften(edit between, 1.0)
+  for group, members in grouped {
+    for at in members { shares[at] *= between[group] }
+  }
+
+  shares
+}
