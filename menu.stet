@@ -24,6 +24,18 @@ pub MenuError is Shown {
   }
 }
 
+// Why a population has no shares. The number is a menu's index.
+pub type MarketError = no_menus | bad_menu(Int, MenuError)
+
+pub MarketError is Shown {
+  fn text(self) -> Text {
+    match self {
+      :no_menus => "there are no menus"
+      :bad_menu(index, reason) => "menu {index}: {reason}"
+    }
+  }
+}
+
 fn Option.is_malformed(self, attribute_count: Size) -> Bool {
   @is_available and (@attributes.size != attribute_count or @attributes.any(x => not x.is_finite()))
 }

@@ -25,7 +25,11 @@ pub Parameter is Shown {
 }
 
 // A mistake in the description of a model.
-pub type ModelError = repeated(Parameter) | out_of_range(Parameter) | nested_twice(Text)
+pub type ModelError =
+  | repeated(Parameter)
+  | out_of_range(Parameter)
+  | nested_twice(Text)
+  | unknown(Parameter)
 
 pub ModelError is Shown {
   fn text(self) -> Text {
@@ -35,6 +39,7 @@ pub ModelError is Shown {
         "the dissimilarity of {nest} must be above 0 and at most 1"
       :out_of_range(parameter) => "{parameter} must be finite"
       :nested_twice(option) => "{option} is in two nests"
+      :unknown(parameter) => "{parameter} isn't part of the model"
     }
   }
 }
@@ -90,6 +95,35 @@ pub fn Model.shares(self, menu: [Option]) -> List<F64> fails MenuError {
   }
 
   spread(logit.probabilities(offers, @nests.map(((_, value)) => value)), menu)
+}
+
+// Returns the share of a population that's expected to choose each name, given each person's menu.
+// Names are in the order in which they first appear.
+pub fn Model.market_shares(self, menus: [List<Option>]) -> Map<Text, F64> fails MarketError {
+  if menus.is_empty() { fail :no_menus }
+
+  var totals = Map<Text, F64>()
+  for index, menu in menus {
+    shares = @shares(menu) catch reason { fail :bad_menu(index, reason) }
+    for at, option in menu { totals.get_or_insert(option.name, 0.0) += shares[at] }
+  }
+
+  Map.of_pairs(totals.map((name, total) => (name, total / F64(menus.size))))
+}
+
+// Returns a model in which the options of this name have the given constant and nest, in place of
+// any that they had. No record can say what a new option's are, so they're the caller's judgment.
+pub fn Model.with_option(self, name: Str, constant: F64, nest: Str?) -> Model fails ModelError {
+  var constants = @constants.filter(((option, _)) => option != name), nests = @nests
+  constants.push((name, constant))
+  for edit entry in nests { entry.0.members.retain(member => member != name) }
+  if nest is some(joined) {
+    at = nests.find_where(entry => entry.0.name == joined)
+      else fail :unknown(:dissimilarity(joined))
+    nests[at].0.members.push(name)
+  }
+
+  Model.new(@weights, constants, nests)
 }
 
 // Returns an option's constant, which is 0 unless it was given one.
