@@ -3,4 +3,4 @@
 
 pub module
 
-part menu, model
+part menu, model, records

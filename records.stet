@@ -1,0 +1,63 @@
+// The choices that were observed, and the checks that they pass before they're fitted.
+
+part of choices
+
+// One observed choice. `chosen` is an index into `options`.
+pub data Record { options: List<Option>, chosen: Int }
+
+// A record that can't be fitted. Its index counts from 0.
+pub data Rejection { index: Int, reason: Flaw }
+
+// The number in `bad_attributes` is an option's index in the record.
+pub type Flaw = chose_unavailable | chose_unlisted | bad_attributes(Int)
+
+pub Rejection is Shown {
+  fn text(self) -> Text {
+    match @reason {
+      :chose_unavailable => "record {@index} chose an unavailable option"
+      :chose_unlisted => "record {@index} chose an option that it doesn't list"
+      :bad_attributes(at) => "in record {@index}, {MenuError.bad_attributes(at)}"
+    }
+  }
+}
+
+spec fn Record.chose_unavailable(self) -> Bool {
+  0 <= @chosen < @options.size and not @options[@chosen].is_available
+}
+
+spec fn Record.is_sound(self, attribute_count: Int) -> Bool {
+  0 <= @chosen < @options.size and @options[@chosen].is_available and every option in @options {
+    if option.is_available {
+      option.attributes.size == attribute_count and every x in option.attributes { x.is_finite() }
+    }
+  }
+}
+
+// Lists the records that can't be fitted, in order.
+pub fn rejections(records: [Record], attribute_count: Size) -> List<Rejection> {
+  claim every index in 0..records.size {
+    records[index].is_sound(attribute_count) or any found in result { found.index == index }
+  }
+
+  claim every found in result {
+    0 <= found.index < records.size
+      and not records[found.index].is_sound(attribute_count)
+      and (found.reason is :chose_unavailable) == records[found.index].chose_unavailable()
+  }
+
+  var rejected = List<Rejection>()
+  for index, record in records {
+    if record.flaw(attribute_count) is some(reason) { rejected.push(Rejection { index, reason }) }
+  }
+
+  rejected
+}
+
+fn Record.flaw(self, attribute_count: Size) -> Flaw? {
+  claim (result is none) == @is_sound(attribute_count)
+  claim (result is some(:chose_unavailable)) == @chose_unavailable()
+
+  chosen = @options.get(@chosen) else return :chose_unlisted
+  if not chosen.is_available { return :chose_unavailable }
+  :bad_attributes(try @options.find_where(option => option.is_malformed(attribute_count)))
+}
