@@ -1,0 +1,79 @@
+// Small symmetric matrices, and their Cholesky factors.
+
+import math
+
+// A column counts as a combination of others if they leave less than this part of its variance
+// unexplained. Rounding can leave about a hundredth of that in the sums over a million records.
+const least_pivot = 1e-11
+
+// Each row ends at the diagonal.
+pub type Symmetric { rows: List<List<F64>> }
+
+// The lower triangular L for which L times its transpose is a given matrix.
+pub type Cholesky { rows: List<List<F64>> = [] }
+
+pub fn Symmetric.zero(size: Size) -> Symmetric {
+  Symmetric { rows: List.filled_by(size, row => List.filled(row + 1, 0.0)) }
+}
+
+pub fn Symmetric.at(self, i: Size, j: Size) -> F64 { @rows[max(i, j)][min(i, j)] }
+
+// Adds to an entry, which is the same one as its mirror image.
+pub fn Symmetric.add(edit self, i: Size, j: Size, amount: F64) {
+  @rows[max(i, j)][min(i, j)] += amount
+}
+
+// Adds a multiple of a vector's outer product with itself.
+pub simd fn Symmetric.add_outer(edit self, vector: [F64], factor: F64) {
+  for i, value in vector {
+    if value != 0.0 { add_scaled(edit @rows[i], vector[..i + 1], factor * value) }
+  }
+}
+
+pub inline fn add_scaled(edit total: [F64], vector: [F64], factor: F64) {
+  require total.size == vector.size
+
+  for at in 0..total.size { total[at] += factor * vector[at] }
+}
+
+// Returns the matrix of just these rows and columns.
+pub fn Symmetric.select(self, indexes: [Size]) -> Symmetric {
+  rows = List.filled_by(indexes.size, i => indexes[..i + 1].map(j => @at(indexes[i], j)))
+  Symmetric { rows }
+}
+
+// Factors the matrix with `ridge` added to its diagonal, if that's clearly positive definite.
+pub fn Symmetric.factor(self, ridge: F64 = 0.0) -> Cholesky? {
+  var factor = Cholesky {}
+  for i, row in @rows {
+    if not factor.grow(row[..i], row[i] + ridge) { return none }
+  }
+
+  factor
+}
+
+// Returns the x for which the factored matrix times x is `target`.
+pub fn Cholesky.solve(self, target: [F64]) -> List<F64> {
+  var x = @solve_lower(target)
+  for i, row in reverse @rows {
+    x[i] /= row[i]
+    for j in 0..i { x[j] -= row[j] * x[i] }
+  }
+
+  x
+}
+
+fn Cholesky.solve_lower(self, target: [F64]) -> List<F64> {
+  var x = List<F64>()
+  for i, row in @rows { x.push((target[i] - math.dot(row[..i], x)) / row[i]) }
+  x
+}
+
+// Takes in one more row of the matrix. Returns false, and changes nothing, if it has no pivot.
+fn Cholesky.grow(edit self, before_diagonal: [F64], diagonal: F64) -> Bool {
+  row = @solve_lower(before_diagonal)
+  pivot = diagonal - math.dot(row, row)
+  has_pivot = pivot > least_pivot * diagonal.abs()
+  if has_pivot { @rows.push(row + [pivot.sqrt()]) }
+  has_pivot
+}

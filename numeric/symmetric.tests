@@ -1,0 +1,26 @@
+import random
+
+fn gram(vectors: [List<F64>]) -> Symmetric {
+  var matrix = Symmetric.zero(vectors[0].size)
+  for vector in vectors { matrix.add_outer(vector, 1.0) }
+  matrix
+}
+
+test "solving undoes multiplying" (seed: u16) {
+  var rng = random.new(seed)
+  size = rng.between(1, 6)
+  matrix = gram(List.filled_by(30, _ => List.filled_by(size, _ => rng.normal())))
+  x = List.filled_by(size, _ => rng.normal())
+  product = List.filled_by(size, i => math.dot(List.filled_by(size, j => matrix.at(i, j)), x))
+  factor = matrix.factor() else panic("30 random vectors span the space")
+  for at, value in factor.solve(product) { expect value.is_near(x[at], 1e-12) }
+}
+
+test "only a positive definite matrix has a factor" {
+  var matrix = gram([[1.0, 0.1]])
+  expect matrix.factor() is none
+  expect matrix.factor(1e-6) is not none and matrix.select([1]).factor() is not none
+
+  matrix.add(1, 1, each(-5.0, F64.nan(), F64.infinity()))
+  expect matrix.factor() is none
+}
