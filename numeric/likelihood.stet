@@ -1,0 +1,169 @@
+// The log-likelihood of a sample of choices, with its exact first and second derivatives.
+//
+// A point is a list of a model's numbers: a weight for each column, and then a dissimilarity for
+// each nest. A constant is the weight of a column of ones and zeros.
+
+import math
+import ./logit
+import ./symmetric { Symmetric, add_scaled }
+
+// Each available option is a row of `width` values, less those of the option that was chosen from
+// its menu. So a large common offset costs no precision, and a chosen option's utility is zero.
+pub type Sample {
+  pub readonly width: Size,
+  pub readonly nest_count: Size,
+  pub readonly row_count: Size = 0,
+  values: List<F64> = [],
+  groups: List<Group> = [],
+  menus: List<Menu> = [],
+}
+
+// The rows of one nest in one menu, or the row of an option that's in no nest.
+data Group { start: Size, end: Size, nest: Size?, has_chosen: Bool }
+
+// A range of groups.
+data Menu { start: Size, end: Size }
+
+// The information is the negative of the matrix of second derivatives.
+pub data Evaluation { log_likelihood: F64, gradient: List<F64>, information: Symmetric }
+
+// Working space that's reused from menu to menu.
+data Scratch {
+  // The probability of each row within its group, and of each group.
+  within: List<F64> = [],
+  between: List<F64> = [],
+  // The gradient of each group's log-sum, end to end, and their mean.
+  slopes: List<F64> = [],
+  mean: List<F64>,
+  deviation: List<F64>,
+}
+
+pub fn Sample.new(width: Size, nest_count: Size) -> Sample { Sample { width, nest_count } }
+
+// Adds a menu, given its options' values end to end, the nest of each, and the chosen one's index.
+pub fn Sample.add(edit self, values: [F64], nests: [Size?], chosen: Size) {
+  require values.size == nests.size * @width, chosen < nests.size
+
+  first_group = @groups.size
+  for members in logit.groups(nests) {
+    for at in members {
+      for k in 0..@width {
+        @values.push(values[at * @width + k] - values[chosen * @width + k])
+      }
+    }
+
+    // A nest makes no difference to a member that's alone in it.
+    nest = if members.size > 1 { nests[members[0]] } else { none }
+    end = @row_count + members.size
+    @groups.push(Group { start: @row_count, end, nest, has_chosen: members.has(chosen) })
+    @row_count = end
+  }
+
+  @menus.push(Menu { start: first_group, end: @groups.size })
+}
+
+pub fn Sample.row(self, at: Size) -> [F64] { @values[at * @width..(at + 1) * @width] }
+
+pub fn Sample.evaluate(self, point: [F64]) -> Evaluation {
+  require point.size == @width + @nest_count
+
+  zeros = List.filled(point.size, 0.0)
+  information = Symmetric.zero(point.size)
+  var total = Evaluation { log_likelihood: 0.0, gradient: zeros, information }
+  var scratch = Scratch { mean: zeros, deviation: zeros }
+
+  // The search compares likelihoods that differ in their last few digits.
+  var log_likelihood = math.ExactSum.new()
+  for menu in @menus {
+    groups = @groups[menu.start..menu.end]
+    log_likelihood.add(@find_probabilities(groups, point, edit scratch))
+    add_between_groups(groups, edit scratch, edit total)
+    @add_within_nests(groups, point, edit scratch, edit total)
+  }
+
+  total.log_likelihood = log_likelihood.value()
+  total
+}
+
+// Fills in a menu's probabilities and slopes, and returns the log of its choice's probability. A
+// log-sum's slope is the group's mean row for the weights, and its entropy for the dissimilarity.
+fn Sample.find_probabilities(self, groups: [Group], point: [F64], edit scratch: Scratch) -> F64 {
+  scratch.within.clear()
+  scratch.between.clear()
+  scratch.slopes.clear()
+  scratch.slopes.grow_to(groups.size * point.size, 0.0)
+
+  var chosen_term = 0.0
+  for g, group in groups {
+    first = scratch.within.size
+    for at in group.start..group.end { scratch.within.push(math.dot(@row(at), point[..@width])) }
+    dissimilarity = if group.nest is some(nest) { point[@width + nest] } else { 1.0 }
+    log_sum = logit.soften(edit scratch.within[first..], dissimilarity)
+    scratch.between.push(log_sum)
+    if group.has_chosen { chosen_term = log_sum - log_sum / dissimilarity }
+
+    edit slope = scratch.slopes[g * point.size..(g + 1) * point.size]
+    for place, share in scratch.within[first..] {
+      add_scaled(edit slope[..@width], @row(group.start + place), share)
+      if group.nest is some(nest) and share > 0.0 { slope[@width + nest] -= share * share.ln() }
+    }
+  }
+
+  chosen_term - logit.soften(edit scratch.between, 1.0)
+}
+
+// Adds the derivatives of the choice of a group, as if each log-sum were linear in the point.
+fn add_between_groups(groups: [Group], edit scratch: Scratch, edit total: Evaluation) {
+  size = scratch.mean.size
+  scratch.mean.fill(0.0)
+  for g, share in scratch.between {
+    add_scaled(edit scratch.mean, scratch.slopes[g * size..(g + 1) * size], share)
+  }
+
+  for g, group in groups {
+    for k in 0..size {
+      scratch.deviation[k] = scratch.slopes[g * size + k] - scratch.mean[k]
+    }
+
+    total.information.add_outer(scratch.deviation, scratch.between[g])
+    if group.has_chosen { add_scaled(edit total.gradient, scratch.deviation, 1.0) }
+  }
+}
+
+// Adds the derivatives of the choice within a nest, and the curvature of the nests' log-sums.
+//
+// A member's deviation is its row less the nest's mean row, with (mean utility - its utility) / L
+// in the place of the dissimilarity L. The log of its share of the nest has the gradient deviation
+// / L, and the second derivatives of the log-sum are the deviations' covariance / L.
+fn Sample.add_within_nests(
+  self,
+  groups: [Group],
+  point: [F64],
+  edit scratch: Scratch,
+  edit total: Evaluation,
+) {
+  for g, group in groups {
+    own = @width + (group.nest else continue)
+    inverse = 1.0 / point[own]
+    slope = scratch.slopes[g * point.size..(g + 1) * point.size]
+    mean_utility = math.dot(slope[..@width], point[..@width])
+    factor = inverse * (scratch.between[g] + if group.has_chosen { inverse - 1.0 } else { 0.0 })
+
+    scratch.deviation.fill(0.0)
+    for at in group.start..group.end {
+      for k, value in @row(at) { scratch.deviation[k] = value - slope[k] }
+      scratch.deviation[own] = (mean_utility - math.dot(@row(at), point[..@width])) * inverse
+      total.information.add_outer(scratch.deviation, factor * scratch.within[at - groups[0].start])
+    }
+
+    if not group.has_chosen { continue }
+
+    // The chosen row is all zeros.
+    for k in 0..@width { scratch.deviation[k] = -slope[k] }
+    scratch.deviation[own] = mean_utility * inverse
+    add_scaled(edit total.gradient, scratch.deviation, inverse)
+    for k, value in scratch.deviation {
+      total.information.add(own, k, value * inverse * inverse * if k == own { 2.0 } else { 1.0 })
+    }
+  }
+}

@@ -1,0 +1,43 @@
+import random
+
+const nest_choices: List<Size?> = [none, 0, 1]
+
+fn random_point(edit rng: random.Rng) -> List<F64> {
+  [rng.normal(), rng.normal(), 0.2 + 0.8 * rng.float(), 0.2 + 0.8 * rng.float()]
+}
+
+test "the likelihood is the predicted probability of the choice" (seed: u16) {
+  var rng = random.new(seed), sample = Sample.new(2, 2)
+  nests = List.filled_by(rng.between(1, 7), _ => nest_choices[rng.below(3)])
+  values = List.filled_by(2 * nests.size, _ => rng.normal())
+  chosen = rng.below(nests.size)
+  sample.add(values, nests, chosen)
+
+  point = random_point(edit rng)
+  offers = List.filled_by(nests.size, at => {
+    logit.Offer { utility: math.dot(values[2 * at..2 * at + 2], point[..2]), nest: nests[at] }
+  })
+
+  expected = logit.probabilities(offers, point[2..])[chosen].ln()
+  expect sample.evaluate(point).log_likelihood.is_near(expected, 1e-12)
+}
+
+test "the derivatives match finite differences" (seed: u16) {
+  var rng = random.new(seed), sample = Sample.new(2, 2)
+  for _ in 0..4 {
+    nests = List.filled_by(rng.between(1, 7), _ => nest_choices[rng.below(3)])
+    sample.add(List.filled_by(2 * nests.size, _ => rng.normal()), nests, rng.below(nests.size))
+  }
+
+  point = random_point(edit rng)
+  exact = sample.evaluate(point)
+  for i in 0..4 {
+    above = sample.evaluate(List.filled_by(4, k => point[k] + if k == i { 1e-6 } else { 0.0 }))
+    below = sample.evaluate(List.filled_by(4, k => point[k] - if k == i { 1e-6 } else { 0.0 }))
+    expect exact.gradient[i].is_near((above.log_likelihood - below.log_likelihood) / 2e-6, 1e-6)
+    for j in 0..4 {
+      expect exact.information.at(i, j)
+        .is_near((below.gradient[j] - above.gradient[j]) / 2e-6, 1e-5)
+    }
+  }
+}
