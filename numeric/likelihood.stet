@@ -4,6 +4,7 @@
 // each nest. A constant is the weight of a column of ones and zeros.
 
 import math
+import sorted
 import ./logit
 import ./symmetric { Symmetric, add_scaled }
 
@@ -63,6 +64,26 @@ pub fn Sample.add(edit self, values: [F64], nests: [Size?], chosen: Size) {
 }
 
 pub fn Sample.row(self, at: Size) -> [F64] { @values[at * @width..(at + 1) * @width] }
+
+// Returns the sizes of a column's values, apart from its zeros.
+pub fn Sample.magnitudes(self, column: Size) -> List<F64> {
+  var found = List.filled_by(@row_count, at => @row(at)[column].abs())
+  found.retain(value => value != 0.0)
+  found
+}
+
+// Divides a column by a power of two near its median magnitude, and returns that unit. This rounds
+// nothing, and lets the search treat all columns alike. A mean would be thrown off by one outlier.
+pub fn Sample.rescale(edit self, column: Size) -> F64 {
+  var sizes = @magnitudes(column)
+  if sizes.is_empty() { return 1.0 }
+
+  middle = (sizes.size - 1) / 2
+  sorted.select_nth(edit sizes, middle, (a, b) => a < b)
+  unit = 0.5.ldexp(sizes[middle].frexp().1)
+  for at in 0..@row_count { @values[at * @width + column] /= unit }
+  unit
+}
 
 pub fn Sample.evaluate(self, point: [F64]) -> Evaluation {
   require point.size == @width + @nest_count

@@ -1,0 +1,131 @@
+// Climbs a sample's likelihood by Newton's method, keeping each dissimilarity between 0 and 1.
+
+import ./likelihood { Evaluation, Sample }
+
+// An ordinary climb takes about ten steps. An outlier adds 2.3 for each of its digits.
+const max_steps = 500
+
+// The relative size of the last step. Each step squares the error, so far less than this is left.
+const tolerance = 1e-6
+
+pub type Ending = peak | stuck
+
+pub type Climber {
+  sample: read Sample,
+  // The indexes of the numbers that may change.
+  free: List<Size>,
+  // The largest magnitude in each column.
+  largest: List<F64>,
+  pub readonly point: List<F64>,
+  pub readonly here: Evaluation,
+}
+
+pub fn Climber.new(sample: Sample, take point: List<F64>, take free: List<Size>) -> Climber {
+  largest = List.filled_by(sample.width, column => sample.magnitudes(column).max() else 0.0)
+  here = sample.evaluate(point)
+  Climber { sample, free, largest, point, here }
+}
+
+// Returns the free numbers, apart from any dissimilarity that's pressed against its limit of 1.
+pub fn Climber.moving(self) -> List<Size> {
+  @free.filter(k => k < @sample.width or @point[k] < 1.0 or @here.gradient[k] < 0.0)
+}
+
+pub fn Climber.climb(edit self) -> Ending {
+  for _ in 0..max_steps {
+    step = @newton_step() else return :stuck
+    if @is_negligible(step, 1.0) {
+      @point = @moved(step, 1.0)
+      @here = @sample.evaluate(@point)
+      is_curved = @here.information.select(@moving()).factor() is not none
+      return if is_curved and @here.log_likelihood.is_finite() { :peak } else { :stuck }
+    }
+
+    if not @advance(step) { return :stuck }
+  }
+
+  :stuck
+}
+
+// A nested model's likelihood isn't concave, so the information may need a ridge before its step
+// leads uphill. Returns none if the derivatives have overflowed.
+fn Climber.newton_step(self) -> List<F64>? {
+  moving = @moving()
+  information = @here.information.select(moving)
+  for attempt in 0..500 {
+    ridge = if attempt == 0 { 0.0 } else { 1e-9.ldexp(2 * attempt) }
+    factor = information.factor(ridge) else continue
+    solution = factor.solve(moving.map(k => @here.gradient[k]))
+    if solution.any(value => not value.is_finite()) { continue }
+
+    var step = List.filled(@point.size, 0.0)
+    for at, k in moving { step[k] = solution[at] }
+    return step
+  }
+
+  none
+}
+
+// A small gain isn't a sign of a peak, since the gains also fade while a weight runs off to
+// infinity or creeps past an outlier. So this asks how much any utility would change.
+fn Climber.is_negligible(self, step: [F64], length: F64) -> Bool {
+  @free.all(k => {
+    one_utility = if k < @sample.width { 1.0 / @largest[k] } else { 0.0 }
+    (length * step[k]).abs() <= tolerance * (@point[k].abs() + one_utility)
+  })
+}
+
+// Takes as much of a step as does no harm, and returns false if no part of it will do.
+fn Climber.advance(edit self, step: [F64]) -> Bool {
+  var length = @longest(step)
+  for _ in 0..max_steps {
+    point = @moved(step, length)
+    there = @sample.evaluate(point)
+    if there.log_likelihood >= @here.log_likelihood - @rounding() {
+      @point = point
+      @here = there
+      return true
+    }
+
+    length /= 2.0
+    if @is_negligible(step, length) { break }
+  }
+
+  false
+}
+
+// Two log-likelihoods that are this close count as equal.
+fn Climber.rounding(self) -> F64 { 1e-12 * (1.0 + @here.log_likelihood.abs()) }
+
+// Returns the largest part of a step that's worth trying. Far away, probabilities round to 0 or 1
+// and the derivatives say nothing, so weights may only double and a dissimilarity may only halve.
+fn Climber.longest(self, step: [F64]) -> F64 {
+  var reach = 4.0, length = 1.0
+  for k in @free { reach = max(reach, @point[k].abs()) }
+  for k in @free {
+    room = if k < @sample.width {
+      reach
+    } else if step[k] < 0.0 {
+      @point[k] / 2.0
+    } else {
+      1.0 - @point[k]
+    }
+
+    // One that's already at 1 stays there, and doesn't hold back the others.
+    if room > 0.0 { length = min(length, room / step[k].abs()) }
+  }
+
+  length
+}
+
+fn Climber.moved(self, step: [F64], length: F64) -> List<F64> {
+  var point = @point
+  for k in @free {
+    point[k] += length * step[k]
+
+    // A step that's cut short at the limit has to land on it, despite rounding.
+    if k >= @sample.width and point[k] > 1.0 - 1e-12 { point[k] = 1.0 }
+  }
+
+  point
+}
