@@ -3,4 +3,4 @@
 
 pub module
 
-part menu, model, records
+part menu, model, records, design, fitting

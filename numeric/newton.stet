@@ -1,5 +1,6 @@
 // Climbs a sample's likelihood by Newton's method, keeping each dissimilarity between 0 and 1.
 
+import math
 import ./likelihood { Evaluation, Sample }
 
 // An ordinary climb takes about ten steps. An outlier adds 2.3 for each of its digits.
@@ -14,16 +15,13 @@ pub type Climber {
   sample: read Sample,
   // The indexes of the numbers that may change.
   free: List<Size>,
-  // The largest magnitude in each column.
-  largest: List<F64>,
   pub readonly point: List<F64>,
   pub readonly here: Evaluation,
 }
 
 pub fn Climber.new(sample: Sample, take point: List<F64>, take free: List<Size>) -> Climber {
-  largest = List.filled_by(sample.width, column => sample.magnitudes(column).max() else 0.0)
   here = sample.evaluate(point)
-  Climber { sample, free, largest, point, here }
+  Climber { sample, free, point, here }
 }
 
 // Returns the free numbers, apart from any dissimilarity that's pressed against its limit of 1.
@@ -69,10 +67,20 @@ fn Climber.newton_step(self) -> List<F64>? {
 // A small gain isn't a sign of a peak, since the gains also fade while a weight runs off to
 // infinity or creeps past an outlier. So this asks how much any utility would change.
 fn Climber.is_negligible(self, step: [F64], length: F64) -> Bool {
-  @free.all(k => {
-    one_utility = if k < @sample.width { 1.0 / @largest[k] } else { 0.0 }
-    (length * step[k]).abs() <= tolerance * (@point[k].abs() + one_utility)
-  })
+  width = @sample.width
+  if @free.any(k => k >= width and (length * step[k]).abs() > tolerance * @point[k]) {
+    return false
+  }
+
+  // Within a nest, utilities are divided by its dissimilarity.
+  unit = @point[width..].min() else 1.0
+  for at in 0..@sample.row_count {
+    utility = math.dot(@sample.row(at), @point[..width])
+    change = length * math.dot(@sample.row(at), step[..width])
+    if change.abs() > tolerance * (unit + utility.abs()) { return false }
+  }
+
+  true
 }
 
 // Takes as much of a step as does no harm, and returns false if no part of it will do.

@@ -1,7 +1,7 @@
 // The nested logit formula as Train gives it (Discrete Choice Methods with Simulation, 4.2), with
 // no care for speed or overflow. It reads a model's lists, and calls nothing of the package's.
 
-import choices { Model, Option }
+import choices { Model, Option, Record }
 
 fn utility(model: Model, option: Option) -> F64 {
   var total = 0.0
@@ -25,4 +25,8 @@ pub fn shares(model: Model, menu: [Option]) -> List<F64> {
   })
 
   terms.map(term => term / terms.sum())
+}
+
+pub fn log_likelihood(model: Model, records: [Record]) -> F64 {
+  records.sum(record => shares(model, record.options)[record.chosen].ln())
 }

@@ -1,0 +1,61 @@
+// What to estimate, and how its names map to the columns and points that the numeric code uses.
+
+part of choices
+
+import ./numeric/likelihood { Sample }
+
+pub data Design {
+  // The attributes' names, in the order of each option's values. Each gets a weight.
+  attributes: List<Text>,
+  // The names of the options that get a constant. Leave at least one option out, as the baseline.
+  constants: List<Text> = [],
+  // Each nest gets a dissimilarity. With no nests, the model is a multinomial logit.
+  nests: List<Nest> = [],
+}
+
+// Lists the weights, then the constants, and then the dissimilarities.
+pub fn Design.parameters(self) -> List<Parameter> {
+  @attributes.map(name => Parameter.weight(name))
+    + @constants.map(name => Parameter.constant(name))
+    + @nests.map(nest => Parameter.dissimilarity(nest.name))
+}
+
+fn Design.check(self) fails ModelError { _ = @model_at(@start()) }
+
+// The point at which all of a menu's options are equally likely.
+fn Design.start(self) -> List<F64> {
+  @parameters().map(parameter => if parameter is :dissimilarity(_) { 1.0 } else { 0.0 })
+}
+
+fn Design.width(self) -> Size { @attributes.size + @constants.size }
+
+fn Design.model_at(self, point: [F64]) -> Model fails ModelError {
+  Model.new(
+    List.filled_by(@attributes.size, at => (@attributes[at], point[at])),
+    List.filled_by(@constants.size, at => (@constants[at], point[@attributes.size + at])),
+    List.filled_by(@nests.size, at => (@nests[at], point[@width() + at])),
+  )
+}
+
+// Packs the available options of sound records.
+fn Design.sample(self, records: [Record]) -> Sample fails ModelError {
+  nest_of = index_members(@nests)
+  var sample = Sample.new(@width(), @nests.size), values = List<F64>(), nests = List<Size?>()
+  for record in records {
+    values.clear()
+    nests.clear()
+    for option in record.options {
+      if not option.is_available { continue }
+      values.extend(option.attributes)
+      for name in @constants {
+        values.push(if name == option.name { 1.0 } else { 0.0 })
+      }
+
+      nests.push(nest_of.get(option.name))
+    }
+
+    sample.add(values, nests, record.options[..record.chosen].count(option => option.is_available))
+  }
+
+  sample
+}

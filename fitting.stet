@@ -1,0 +1,54 @@
+// Fits a design to records by maximum likelihood.
+
+part of choices
+
+import ./numeric/search
+
+pub type FitError =
+  | no_records
+  // These are all the records that can't be fitted.
+  | rejected(List<Rejection>)
+  // The search found no peak, and no reason why there would be none.
+  | not_converged
+
+pub FitError is Shown {
+  fn text(self) -> Text {
+    match self {
+      :no_records => "there are no records"
+      :rejected(all) => {
+        shown = all.first_items(3).map(rejection => "{rejection}").join("; ")
+        if all.size > 3 { "{shown}; and {all.size - 3} more" } else { shown }
+      }
+      :not_converged => "the search didn't reach a peak of the likelihood"
+    }
+  }
+}
+
+pub type Fit { pub readonly model: Model, pub readonly log_likelihood: F64 }
+
+// Finds the weights, constants and dissimilarities under which the records are likeliest.
+pub fn fit(design: Design, records: [Record]) -> Fit fails FitError | ModelError {
+  claim every index in 0..records.size {
+    if records[index].chose_unavailable() {
+      fails FitError.rejected(all) and all.has(Rejection { index, reason: :chose_unavailable })
+    }
+  }
+
+  rejected = rejections(records, design.attributes.size)
+  if not rejected.is_empty() { fail FitError.rejected(rejected) }
+  if records.is_empty() { fail FitError.no_records }
+
+  design.check()
+  estimate(design, records)
+}
+
+fn estimate(design: Design, records: [Record]) -> Fit fails FitError | ModelError {
+  var sample = design.sample(records)
+  units = List.filled_by(sample.width, column => sample.rescale(column))
+    + List.filled(sample.nest_count, 1.0)
+  free = List.filled_by(units.size, k => Size(k))
+  peak = search.maximize(sample, design.start(), free) catch _ { fail FitError.not_converged }
+
+  model = design.model_at(List.filled_by(units.size, k => peak.point[k] / units[k]))
+  Fit { model, log_likelihood: peak.log_likelihood }
+}

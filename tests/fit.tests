@@ -1,0 +1,72 @@
+import choices { Design, FitError, ModelError, Option, Record, Rejection }
+import ./survey
+import ./textbook
+
+test "constants alone reproduce the observed shares" {
+  menu = ["car", "bus", "walk"].map(name => Option { name })
+  design = Design { attributes: [], constants: ["car", "bus"] }
+  model = choices.fit(design, survey.tally(menu, [12, 6, 2])).model
+  expect model.constant("car").is_near(6.0.ln(), 1e-10)
+  expect model.constant("bus").is_near(3.0.ln(), 1e-10)
+}
+
+test "no nearby model is likelier, by the textbook's formula" {
+  records = survey.draw(u16(each(0..8)), 200)
+  fit = choices.fit(survey.design, records)
+  expect fit.log_likelihood.is_near(textbook.log_likelihood(fit.model, records), 1e-9)
+  expect fit.log_likelihood > textbook.log_likelihood(survey.model(survey.truth), records)
+
+  for k in 0..5 {
+    for nudge in [-1e-5, 1e-5] {
+      var point = survey.point_of(fit.model)
+      point[k] += nudge
+      if k >= 3 and point[k] > 1.0 { continue }
+      expect textbook.log_likelihood(survey.model(point), records) < fit.log_likelihood
+    }
+  }
+}
+
+test "units, offsets and order don't change the fit" {
+  unit = each(1e-200, 1.0 / 60.0, -1e200)
+  records = survey.draw(1, 200)
+  converted = survey.revised(records, (option, index) => {
+    [option.attributes[0] * unit, option.attributes[1] + 1e12 * F64(index)]
+  })
+
+  backward = converted.reversed().map(record => {
+    Record { options: record.options.reversed(), chosen: 4 - record.chosen }
+  })
+
+  expected = survey.point_of(choices.fit(survey.design, records).model)
+  var point = survey.point_of(choices.fit(survey.design, backward).model)
+  point[0] *= unit
+  for k, value in point { expect value.is_near(expected[k], 1e-9) }
+}
+
+test "an option that's unavailable, or absurdly dear, doesn't change the fit" {
+  extra = each(
+    Option { name: "bus", attributes: [F64.nan()], is_available: false },
+    Option { name: "bus", attributes: [20.0, 1e30] },
+    Option { name: "ferry", attributes: [999_999_999.0, 999_999_999.0] },
+  )
+  var records = survey.draw(2, 150)
+  expected = survey.point_of(choices.fit(survey.design, records).model)
+  for index in 0..each(1, 150) { records[index].options.push(extra) }
+  for k, value in survey.point_of(choices.fit(survey.design, records).model) {
+    expect value.is_near(expected[k], 1e-9)
+  }
+}
+
+test "a record that chose an unavailable option stops the fit" {
+  var records = survey.draw(3, 20)
+  records[17].options[records[17].chosen].is_available = false
+  expect choices.fit(survey.design, records) fails FitError.rejected([
+    Rejection { index: 17, reason: :chose_unavailable },
+  ])
+}
+
+test "a fit needs records and a sound design" {
+  expect choices.fit(survey.design, []) fails FitError.no_records
+  twice = Design { attributes: ["minutes", "minutes"] }
+  expect choices.fit(twice, survey.draw(3, 20)) fails ModelError.repeated(:weight("minutes"))
+}

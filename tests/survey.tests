@@ -1,0 +1,54 @@
+// Made-up surveys for the tests of fitting.
+
+import choices { Design, Model, Nest, Option, Record }
+import random
+import ./textbook
+
+pub const nests: List<Nest> = [
+  Nest { name: "road", members: ["car", "taxi"] },
+  Nest { name: "transit", members: ["bus", "train"] },
+]
+
+pub const design = Design { attributes: ["minutes", "dollars"], constants: ["car"], nests }
+pub const truth: List<F64> = [-0.05, -0.2, 0.5, 0.7, 0.4]
+
+pub fn model(point: [F64]) -> Model {
+  weights: List<(Text, F64)> = [("minutes", point[0]), ("dollars", point[1])]
+  Model.new(weights, [("car", point[2])], [(nests[0], point[3]), (nests[1], point[4])])
+}
+
+pub fn point_of(fitted: Model) -> List<F64> {
+  (fitted.weights + fitted.constants).map(pair => pair.1) + fitted.nests.map(pair => pair.1)
+}
+
+// Draws choices by the textbook's formula, from menus that lack a mode a quarter of the time.
+pub fn draw(seed: u16, count: Size, point: [F64] = truth) -> List<Record> {
+  var rng = random.new(seed)
+  source = model(point)
+  List.filled_by(count, _ => {
+    var options = ["car", "bus", "taxi", "walk", "train"].map(name => {
+      attributes: List<F64> = [F64(rng.between(10, 60)), F64(rng.between(0, 10))]
+      Option { name, attributes, is_available: rng.chance(0.75) }
+    })
+
+    options[rng.below(5)].is_available = true
+    chosen = rng.weighted(textbook.shares(source, options)) else panic("an option is available")
+    Record { options, chosen }
+  })
+}
+
+// Gives each option the attributes that `revise` returns for it and its record's index.
+pub fn revised(records: [Record], revise: fn(Option, Int) -> List<F64>) -> List<Record> {
+  List.filled_by(records.size, index => {
+    options =
+      records[index].options.map(option => Option { ..option, attributes: revise(option, index) })
+    Record { options, chosen: records[index].chosen }
+  })
+}
+
+// Repeats one menu, with each option chosen as often as its count says.
+pub fn tally(options: [Option], counts: [Size]) -> List<Record> {
+  var records = List<Record>()
+  for chosen, count in counts { records.grow_by(count, Record { options, chosen }) }
+  records
+}
