@@ -11,6 +11,8 @@ pub data Design {
   constants: List<Text> = [],
   // Each nest gets a dissimilarity. With no nests, the model is a multinomial logit.
   nests: List<Nest> = [],
+  // Parameters that keep a given value, and aren't estimated.
+  held: List<(Parameter, F64)> = [],
 }
 
 // Lists the weights, then the constants, and then the dissimilarities.
@@ -20,11 +22,50 @@ pub fn Design.parameters(self) -> List<Parameter> {
     + @nests.map(nest => Parameter.dissimilarity(nest.name))
 }
 
-fn Design.check(self) fails ModelError { _ = @model_at(@start()) }
+fn Design.holds(self, parameter: Parameter) -> Bool { @held.any(pair => pair.0 == parameter) }
 
-// The point at which all of a menu's options are equally likely.
-fn Design.start(self) -> List<F64> {
-  @parameters().map(parameter => if parameter is :dissimilarity(_) { 1.0 } else { 0.0 })
+fn Design.check(self) fails ModelError {
+  check_values(@held)
+  _ = @model_at(@start())
+}
+
+// Returns the point at which all options are equally likely, but for the values that are held.
+fn Design.start(self) -> List<F64> fails ModelError {
+  parameters = @parameters()
+  var point = parameters.map(parameter => if parameter is :dissimilarity(_) { 1.0 } else { 0.0 })
+  for (parameter, value) in @held {
+    at = parameters.find(parameter) else fail :unknown(parameter)
+    point[at] = value
+  }
+
+  point
+}
+
+// Whether an attribute's weight is asked for, though no menu offers two values of it.
+spec fn Design.is_hopeless(self, attribute: Size, records: [Record]) -> Bool {
+  attribute < @attributes.size
+    and not @holds(:weight(@attributes[attribute]))
+    and every record in records { not record.contrasts(attribute) }
+}
+
+fn Design.never_differing(self, records: [Record]) -> List<Text> {
+  proved require every record in records { record.is_sound(@attributes.size) }
+  claim every at in 0..@attributes.size {
+    if @is_hopeless(at, records) { result.has(@attributes[at]) }
+  }
+
+  claim every name in result {
+    any at in 0..@attributes.size { @attributes[at] == name and @is_hopeless(at, records) }
+  }
+
+  var names = List<Text>()
+  for at, name in @attributes {
+    if not @holds(:weight(name)) and not records.any(record => record.differs_in(at)) {
+      names.push(name)
+    }
+  }
+
+  names
 }
 
 fn Design.width(self) -> Size { @attributes.size + @constants.size }

@@ -8,6 +8,8 @@ pub type FitError =
   | no_records
   // These are all the records that can't be fitted.
   | rejected(List<Rejection>)
+  // These attributes never differ among the available options of any menu.
+  | never_differs(List<Text>)
   // The search found no peak, and no reason why there would be none.
   | not_converged
 
@@ -19,6 +21,8 @@ pub FitError is Shown {
         shown = all.first_items(3).map(rejection => "{rejection}").join("; ")
         if all.size > 3 { "{shown}; and {all.size - 3} more" } else { shown }
       }
+      :never_differs(names) =>
+        "impossible to estimate what never differs within any menu: {names.join(", ")}"
       :not_converged => "the search didn't reach a peak of the likelihood"
     }
   }
@@ -34,9 +38,20 @@ pub fn fit(design: Design, records: [Record]) -> Fit fails FitError | ModelError
     }
   }
 
+  spec are_sound = every record in records { record.is_sound(design.attributes.size) }
+  claim (fails FitError.rejected(_)) == not are_sound
+  claim every at in 0..design.attributes.size {
+    if are_sound and not records.is_empty() and design.is_hopeless(at, records) {
+      fails FitError.never_differs(names) and names.has(design.attributes[at])
+    }
+  }
+
   rejected = rejections(records, design.attributes.size)
   if not rejected.is_empty() { fail FitError.rejected(rejected) }
   if records.is_empty() { fail FitError.no_records }
+
+  hopeless = design.never_differing(records)
+  if not hopeless.is_empty() { fail FitError.never_differs(hopeless) }
 
   design.check()
   estimate(design, records)
@@ -46,8 +61,11 @@ fn estimate(design: Design, records: [Record]) -> Fit fails FitError | ModelErro
   var sample = design.sample(records)
   units = List.filled_by(sample.width, column => sample.rescale(column))
     + List.filled(sample.nest_count, 1.0)
-  free = List.filled_by(units.size, k => Size(k))
-  peak = search.maximize(sample, design.start(), free) catch _ { fail FitError.not_converged }
+  parameters = design.parameters()
+  free = List.filled_by(units.size, k => Size(k)).filter(k => not design.holds(parameters[k]))
+  var start = design.start()
+  for k, unit in units { start[k] *= unit }
+  peak = search.maximize(sample, start, free) catch _ { fail FitError.not_converged }
 
   model = design.model_at(List.filled_by(units.size, k => peak.point[k] / units[k]))
   Fit { model, log_likelihood: peak.log_likelihood }

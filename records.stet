@@ -61,3 +61,22 @@ fn Record.flaw(self, attribute_count: Size) -> Flaw? {
   if not chosen.is_available { return :chose_unavailable }
   :bad_attributes(try @options.find_where(option => option.is_malformed(attribute_count)))
 }
+
+// Whether two options that are available together have different values of an attribute.
+spec fn Record.contrasts(self, attribute: Size) -> Bool {
+  any a in @options {
+    any b in @options {
+      a.is_available
+        and b.is_available
+        and a.attributes.get(attribute) != b.attributes.get(attribute)
+    }
+  }
+}
+
+// Whether an attribute differs among the available options of a sound record.
+fn Record.differs_in(self, attribute: Size) -> Bool {
+  claim if @options[@chosen].is_available { result == @contrasts(attribute) }
+
+  value = @options[@chosen].attributes[attribute]
+  @options.any(option => option.is_available and option.attributes[attribute] != value)
+}

@@ -70,3 +70,25 @@ test "a fit needs records and a sound design" {
   twice = Design { attributes: ["minutes", "minutes"] }
   expect choices.fit(twice, survey.draw(3, 20)) fails ModelError.repeated(:weight("minutes"))
 }
+
+test "holding one parameter at its estimate leaves the others at theirs" {
+  held = each(0..5)
+  records = survey.draw(4, 150)
+  expected = survey.point_of(choices.fit(survey.design, records).model)
+  design = Design { ..survey.design, held: [(survey.design.parameters()[held], expected[held])] }
+  point = survey.point_of(choices.fit(design, records).model)
+  expect point[held] == expected[held]
+  for k, value in point { expect value.is_near(expected[k], 1e-9) }
+}
+
+fn fit_holding(held: [(choices.Parameter, F64)]) -> choices.Fit {
+  choices.fit(Design { ..survey.design, held }, survey.draw(3, 20))
+}
+
+test "only a parameter of the design can be held, once, at a value that it can have" {
+  expect fit_holding([(:weight("euros"), 1.0)]) fails ModelError.unknown(:weight("euros"))
+  expect fit_holding([(:dissimilarity("road"), 0.0)]) fails ModelError.out_of_range(_)
+  expect fit_holding([(:constant("car"), 1.0), (:constant("car"), 2.0)]) fails ModelError.repeated(
+    _
+  )
+}
