@@ -68,6 +68,13 @@ fn Design.never_differing(self, records: [Record]) -> List<Text> {
   names
 }
 
+// Returns the members of nests that no record lists, even as unavailable.
+fn Design.never_listed(self, records: [Record]) -> List<Text> {
+  @nests.flat_map(nest => nest.members).filter(member => {
+    not records.any(record => record.options.any(option => option.name == member))
+  })
+}
+
 fn Design.width(self) -> Size { @attributes.size + @constants.size }
 
 fn Design.model_at(self, point: [F64]) -> Model fails ModelError {

@@ -10,6 +10,14 @@ pub type FitError =
   | rejected(List<Rejection>)
   // These attributes never differ among the available options of any menu.
   | never_differs(List<Text>)
+  // No record lists these members of nests. If one is misspelled, the real option would be left out
+  // of its nest unnoticed.
+  | never_listed(List<Text>)
+  // These are constants of options that never meet one of another name, and dissimilarities of
+  // nests that never have two members available at once.
+  | no_effect(List<Parameter>)
+  // These can change together without changing any share, as when every option has a constant.
+  | confounded(List<Parameter>)
   // The search found no peak, and no reason why there would be none.
   | not_converged
 
@@ -23,6 +31,9 @@ pub FitError is Shown {
       }
       :never_differs(names) =>
         "impossible to estimate what never differs within any menu: {names.join(", ")}"
+      :never_listed(names) => "these members of nests are in no record: {names.join(", ")}"
+      :no_effect(parameters) => "no menu's shares depend on {in_words(parameters)}"
+      :confounded(parameters) => "the records can't tell apart {in_words(parameters)}"
       :not_converged => "the search didn't reach a peak of the likelihood"
     }
   }
@@ -54,6 +65,9 @@ pub fn fit(design: Design, records: [Record]) -> Fit fails FitError | ModelError
   if not hopeless.is_empty() { fail FitError.never_differs(hopeless) }
 
   design.check()
+  strangers = design.never_listed(records)
+  if not strangers.is_empty() { fail FitError.never_listed(strangers) }
+
   estimate(design, records)
 }
 
@@ -65,8 +79,20 @@ fn estimate(design: Design, records: [Record]) -> Fit fails FitError | ModelErro
   free = List.filled_by(units.size, k => Size(k)).filter(k => not design.holds(parameters[k]))
   var start = design.start()
   for k, unit in units { start[k] *= unit }
-  peak = search.maximize(sample, start, free) catch _ { fail FitError.not_converged }
+  peak = search.maximize(sample, start, free) catch obstacle { fail explain(obstacle, parameters) }
 
   model = design.model_at(List.filled_by(units.size, k => peak.point[k] / units[k]))
   Fit { model, log_likelihood: peak.log_likelihood }
+}
+
+fn explain(obstacle: search.Obstacle, parameters: [Parameter]) -> FitError {
+  match obstacle {
+    :no_effect(indexes) => :no_effect(indexes.map(k => parameters[k]))
+    :confounded(indexes) => :confounded(indexes.map(k => parameters[k]))
+    :stuck => :not_converged
+  }
+}
+
+fn in_words(parameters: [Parameter]) -> Text {
+  parameters.map(parameter => "{parameter}").join(", ")
 }

@@ -28,6 +28,10 @@ data Menu { start: Size, end: Size }
 // The information is the negative of the matrix of second derivatives.
 pub data Evaluation { log_likelihood: F64, gradient: List<F64>, information: Symmetric }
 
+// The observed information is for the choices that were made. The expected one is its average over
+// those that could have been, and is singular just when some change of the point alters no share.
+pub type Information = observed | expected
+
 // Working space that's reused from menu to menu.
 data Scratch {
   // The probability of each row within its group, and of each group.
@@ -65,8 +69,17 @@ pub fn Sample.add(edit self, values: [F64], nests: [Size?], chosen: Size) {
 
 pub fn Sample.row(self, at: Size) -> [F64] { @values[at * @width..(at + 1) * @width] }
 
+// Whether the number at this index of a point has any effect on any menu.
+pub fn Sample.depends_on(self, k: Size) -> Bool {
+  if k < @width {
+    not @magnitudes(k).is_empty()
+  } else {
+    @groups.any(group => group.nest == k - @width)
+  }
+}
+
 // Returns the sizes of a column's values, apart from its zeros.
-pub fn Sample.magnitudes(self, column: Size) -> List<F64> {
+fn Sample.magnitudes(self, column: Size) -> List<F64> {
   var found = List.filled_by(@row_count, at => @row(at)[column].abs())
   found.retain(value => value != 0.0)
   found
@@ -85,7 +98,7 @@ pub fn Sample.rescale(edit self, column: Size) -> F64 {
   unit
 }
 
-pub fn Sample.evaluate(self, point: [F64]) -> Evaluation {
+pub fn Sample.evaluate(self, point: [F64], kind: Information = :observed) -> Evaluation {
   require point.size == @width + @nest_count
 
   zeros = List.filled(point.size, 0.0)
@@ -99,7 +112,7 @@ pub fn Sample.evaluate(self, point: [F64]) -> Evaluation {
     groups = @groups[menu.start..menu.end]
     log_likelihood.add(@find_probabilities(groups, point, edit scratch))
     add_between_groups(groups, edit scratch, edit total)
-    @add_within_nests(groups, point, edit scratch, edit total)
+    @add_within_nests(groups, point, kind, edit scratch, edit total)
   }
 
   total.log_likelihood = log_likelihood.value()
@@ -160,6 +173,7 @@ fn Sample.add_within_nests(
   self,
   groups: [Group],
   point: [F64],
+  kind: Information,
   edit scratch: Scratch,
   edit total: Evaluation,
 ) {
@@ -168,7 +182,8 @@ fn Sample.add_within_nests(
     inverse = 1.0 / point[own]
     slope = scratch.slopes[g * point.size..(g + 1) * point.size]
     mean_utility = math.dot(slope[..@width], point[..@width])
-    factor = inverse * (scratch.between[g] + if group.has_chosen { inverse - 1.0 } else { 0.0 })
+    chance = if kind is :expected { scratch.between[g] } else { F64(Int(group.has_chosen)) }
+    factor = inverse * (scratch.between[g] + chance * (inverse - 1.0))
 
     scratch.deviation.fill(0.0)
     for at in group.start..group.end {
@@ -183,6 +198,8 @@ fn Sample.add_within_nests(
     for k in 0..@width { scratch.deviation[k] = -slope[k] }
     scratch.deviation[own] = mean_utility * inverse
     add_scaled(edit total.gradient, scratch.deviation, inverse)
+    if kind is :expected { continue }
+
     for k, value in scratch.deviation {
       total.information.add(own, k, value * inverse * inverse * if k == own { 2.0 } else { 1.0 })
     }

@@ -1,22 +1,50 @@
 // Finds the peak of a sample's likelihood, or the reason why it has none.
 
+import math
 import ./likelihood { Sample }
 import ./newton { Climber }
+import ./symmetric { Symmetric }
 
 pub data Peak { point: List<F64>, log_likelihood: F64 }
 
-pub type Obstacle = | stuck
+// Each list has indexes into a point.
+pub type Obstacle = no_effect(List<Size>) | confounded(List<Size>) | stuck
 
 // Only the numbers whose indexes are in `free` move from where they start.
 pub fn maximize(sample: Sample, start: [F64], free: [Size]) -> Peak fails Obstacle {
+  idle = free.filter(k => not sample.depends_on(k))
+  if not idle.is_empty() { fail :no_effect(idle) }
+
+  weights = free.filter(k => k < sample.width)
+  check_independent(directions(sample, weights), weights)
+
   // While the dissimilarities stand still the likelihood is concave, so any start will do.
-  var climber = Climber.new(sample, start, free.filter(k => k < sample.width))
+  var climber = Climber.new(sample, start, weights)
   if climber.climb() is not :peak { fail :stuck }
 
   if free.any(k => k >= sample.width) {
+    check_independent(sample.evaluate(climber.point, :expected).information, free)
     climber = Climber.new(sample, climber.point, free)
     if climber.climb() is not :peak { fail :stuck }
   }
 
   Peak { point: climber.point, log_likelihood: climber.here.log_likelihood }
+}
+
+fn check_independent(matrix: Symmetric, indexes: [Size]) fails Obstacle {
+  dependent = matrix.dependent(indexes)
+  if not dependent.is_empty() { fail :confounded(dependent) }
+}
+
+// Sums the outer products of the rows, in these columns. Each row is scaled to a length of 1, or a
+// single huge one would make its columns look proportional.
+fn directions(sample: Sample, columns: [Size]) -> Symmetric {
+  var total = Symmetric.zero(sample.width), row = List.filled(sample.width, 0.0)
+  for at in 0..sample.row_count {
+    for k in columns { row[k] = sample.row(at)[k] }
+    square = math.dot(row, row)
+    if square > 0.0 { total.add_outer(row, 1.0 / square) }
+  }
+
+  total
 }

@@ -52,6 +52,26 @@ pub fn Symmetric.factor(self, ridge: F64 = 0.0) -> Cholesky? {
   factor
 }
 
+// Of these columns, returns those that are zero, or are part of a combination that comes to zero.
+pub fn Symmetric.dependent(self, indexes: [Size]) -> List<Size> {
+  var factor = Cholesky {}, basis = List<Size>(), involved = Set<Size>()
+  for i in indexes {
+    row = basis.map(j => @at(i, j))
+    if factor.grow(row, @at(i, i)) {
+      basis.push(i)
+      continue
+    }
+
+    involved.add(i)
+    for place, amount in factor.solve(row) {
+      j = basis[place]
+      if amount * amount * @at(j, j) > least_pivot * @at(i, i) { involved.add(j) }
+    }
+  }
+
+  indexes.filter(i => involved.has(i))
+}
+
 // Returns the x for which the factored matrix times x is `target`.
 pub fn Cholesky.solve(self, target: [F64]) -> List<F64> {
   var x = @solve_lower(target)

@@ -1,6 +1,6 @@
 // Records that don't settle the parameters that they're asked for.
 
-import choices { Design, FitError, Option, Record }
+import choices { Design, FitError, Nest, Option, Record }
 import ./survey
 
 // Income differs between menus, and wifi only between available and unavailable options.
@@ -31,4 +31,59 @@ test "holding those weights lets the rest be fitted" {
   point = survey.point_of(choices.fit(holding, records).model)
   expect point[2..4] == [0.0, 0.3]
   for k, value in point[..2] + point[4..] { expect value.is_near(expected[k], 1e-10) }
+}
+
+test "an attribute that's a sum of others is named with them, and no more" {
+  records = survey.revised(survey.draw(1, 150), (option, _) => {
+    option.attributes + [option.attributes[0] / 3.0 + option.attributes[1] * 0.1]
+  })
+
+  design = Design { ..survey.design, attributes: ["minutes", "dollars", "both"] }
+  expect choices.fit(design, records) fails FitError.confounded([
+    :weight("minutes"),
+    :weight("dollars"),
+    :weight("both"),
+  ])
+}
+
+test "one option has to go without a constant" {
+  records = survey.tally([Option { name: "a" }, Option { name: "b" }], [3, 4])
+  design = Design { attributes: [], constants: ["a", "b"] }
+  expect choices.fit(design, records) fails FitError.confounded([:constant("a"), :constant("b")])
+}
+
+test "a nest of everything only rescales the weights" {
+  everything = Nest { name: "all", members: ["car", "taxi", "bus", "train", "walk"] }
+  design = Design { attributes: ["minutes", "dollars"], nests: [everything] }
+  expect choices.fit(design, survey.draw(1, 150)) fails FitError.confounded([
+    :weight("minutes"),
+    :weight("dollars"),
+    :dissimilarity("all"),
+  ])
+}
+
+test "one menu can't tell a nest from its members' constants" {
+  records = survey.tally(["a", "b", "c"].map(name => Option { name }), [3, 4, 5])
+  nest = Nest { name: "ab", members: ["a", "b"] }
+  design = Design { attributes: [], constants: ["a", "b"], nests: [nest] }
+  expect choices.fit(design, records) fails FitError.confounded([
+    :constant("a"),
+    :constant("b"),
+    :dissimilarity("ab"),
+  ])
+}
+
+test "a misspelled name and a nest of one are caught" {
+  records = survey.draw(1, 20)
+  lonely = Nest { name: "feet", members: ["walk"] }
+  expect choices.fit(
+    Design { ..survey.design, constants: ["Car"], nests: [lonely] },
+    records,
+  ) fails FitError.no_effect([:constant("Car"), :dissimilarity("feet")])
+
+  misspelled = Nest { name: "road", members: ["car", "bus", "txai"] }
+  expect choices.fit(
+    Design { ..survey.design, nests: [misspelled] },
+    records,
+  ) fails FitError.never_listed(["txai"])
 }
