@@ -18,6 +18,11 @@ pub type FitError =
   | no_effect(List<Parameter>)
   // These can change together without changing any share, as when every option has a constant.
   | confounded(List<Parameter>)
+  // These predict some choices perfectly and contradict none, so larger values always fit better.
+  | unbounded(List<Parameter>)
+  // These dissimilarities fall toward zero, where their nests' members would be perfect
+  // substitutes.
+  | collapsed(List<Parameter>)
   // The search found no peak, and no reason why there would be none.
   | not_converged
 
@@ -34,6 +39,9 @@ pub FitError is Shown {
       :never_listed(names) => "these members of nests are in no record: {names.join(", ")}"
       :no_effect(parameters) => "no menu's shares depend on {in_words(parameters)}"
       :confounded(parameters) => "the records can't tell apart {in_words(parameters)}"
+      :unbounded(parameters) =>
+        "some choices are predicted perfectly, so nothing bounds {in_words(parameters)}"
+      :collapsed(parameters) => "the records push {in_words(parameters)} toward zero"
       :not_converged => "the search didn't reach a peak of the likelihood"
     }
   }
@@ -89,6 +97,8 @@ fn explain(obstacle: search.Obstacle, parameters: [Parameter]) -> FitError {
   match obstacle {
     :no_effect(indexes) => :no_effect(indexes.map(k => parameters[k]))
     :confounded(indexes) => :confounded(indexes.map(k => parameters[k]))
+    :unbounded(indexes) => :unbounded(indexes.map(k => parameters[k]))
+    :collapsed(indexes) => :collapsed(indexes.map(k => parameters[k]))
     :stuck => :not_converged
   }
 }

@@ -2,6 +2,7 @@
 
 import math
 import ./likelihood { Evaluation, Sample }
+import ./separation
 
 // An ordinary climb takes about ten steps. An outlier adds 2.3 for each of its digits.
 const max_steps = 500
@@ -9,7 +10,11 @@ const max_steps = 500
 // The relative size of the last step. Each step squares the error, so far less than this is left.
 const tolerance = 1e-6
 
-pub type Ending = peak | stuck
+// A dissimilarity that falls below this is taken to be on its way to zero.
+const least_dissimilarity = 1e-4
+
+// Each list has the indexes of the numbers that are at fault.
+pub type Ending = peak | unbounded(List<Size>) | collapsed(List<Size>) | stuck
 
 pub type Climber {
   sample: read Sample,
@@ -39,10 +44,30 @@ pub fn Climber.climb(edit self) -> Ending {
       return if is_curved and @here.log_likelihood.is_finite() { :peak } else { :stuck }
     }
 
+    if separation.along(@sample, step[..@sample.width]) is some(columns) {
+      return :unbounded(columns)
+    }
+
+    before = @here.log_likelihood
     if not @advance(step) { return :stuck }
+
+    is_level = @here.log_likelihood - before <= @rounding()
+    collapsed = @free.filter(k => k >= @sample.width and @has_collapsed(k, is_level))
+    if not collapsed.is_empty() { return :collapsed(collapsed) }
   }
 
   :stuck
+}
+
+// If the best member of a nest always beats the others, the likelihood levels off long before the
+// dissimilarity gets small. So on level ground, this looks at whether a tiny one is just as good.
+fn Climber.has_collapsed(self, k: Size, is_level: Bool) -> Bool {
+  if @point[k] < least_dissimilarity { return true }
+  if not is_level { return false }
+
+  var point = @point
+  point[k] = least_dissimilarity
+  @sample.evaluate(point).log_likelihood >= @here.log_likelihood - @rounding()
 }
 
 // A nested model's likelihood isn't concave, so the information may need a ridge before its step

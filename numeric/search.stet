@@ -2,13 +2,18 @@
 
 import math
 import ./likelihood { Sample }
-import ./newton { Climber }
+import ./newton { Climber, Ending }
 import ./symmetric { Symmetric }
 
 pub data Peak { point: List<F64>, log_likelihood: F64 }
 
 // Each list has indexes into a point.
-pub type Obstacle = no_effect(List<Size>) | confounded(List<Size>) | stuck
+pub type Obstacle =
+  | no_effect(List<Size>)
+  | confounded(List<Size>)
+  | unbounded(List<Size>)
+  | collapsed(List<Size>)
+  | stuck
 
 // Only the numbers whose indexes are in `free` move from where they start.
 pub fn maximize(sample: Sample, start: [F64], free: [Size]) -> Peak fails Obstacle {
@@ -20,15 +25,24 @@ pub fn maximize(sample: Sample, start: [F64], free: [Size]) -> Peak fails Obstac
 
   // While the dissimilarities stand still the likelihood is concave, so any start will do.
   var climber = Climber.new(sample, start, weights)
-  if climber.climb() is not :peak { fail :stuck }
+  check_peak(climber.climb())
 
   if free.any(k => k >= sample.width) {
     check_independent(sample.evaluate(climber.point, :expected).information, free)
     climber = Climber.new(sample, climber.point, free)
-    if climber.climb() is not :peak { fail :stuck }
+    check_peak(climber.climb())
   }
 
   Peak { point: climber.point, log_likelihood: climber.here.log_likelihood }
+}
+
+fn check_peak(ending: Ending) fails Obstacle {
+  match ending {
+    :peak => {}
+    :unbounded(indexes) => fail :unbounded(indexes)
+    :collapsed(indexes) => fail :collapsed(indexes)
+    :stuck => fail :stuck
+  }
 }
 
 fn check_independent(matrix: Symmetric, indexes: [Size]) fails Obstacle {

@@ -87,3 +87,40 @@ test "a misspelled name and a nest of one are caught" {
     records,
   ) fails FitError.never_listed(["txai"])
 }
+
+test "an attribute that only ever marks the chosen option has no finite weight" {
+  var records = survey.revised(survey.draw(1, 100), (option, _) => option.attributes + [0.0])
+  records[5].options[records[5].chosen].attributes[2] = 1.0
+  design = Design { ..survey.design, attributes: ["minutes", "dollars", "coupon"] }
+  expect choices.fit(design, records) fails FitError.unbounded([:weight("coupon")])
+}
+
+test "a baseline that nobody chose leaves the other constants without a bound" {
+  records = survey.tally(["a", "b", "c"].map(name => Option { name }), [3, 40, 0])
+  design = Design { attributes: [], constants: ["a", "b"] }
+  expect choices.fit(design, records) fails FitError.unbounded([:constant("a"), :constant("b")])
+}
+
+fn priced(prices: [F64]) -> List<Option> {
+  List.filled_by(prices.size, at => Option { name: "{at}", attributes: [prices[at]] })
+}
+
+test "one choice of a slightly dearer option is enough to bound the weight of price" {
+  design = Design { attributes: ["price"] }
+  thrifty = survey.tally(priced([1.0, 2.0]), [50, 0])
+  expect choices.fit(design, thrifty) fails FitError.unbounded([:weight("price")])
+
+  // At the peak, 50 * exp(weight) is very nearly 1e-9 / 2.
+  model = choices.fit(design, thrifty + survey.tally(priced([0.0, 1e-9]), [0, 1])).model
+  expect model.weights[0].1.is_near(1e-11.ln(), 1e-6)
+}
+
+test "a nest collapses if its best member always wins, or if a second member draws nobody" {
+  design = Design { attributes: ["price"], nests: [Nest { name: "pair", members: ["1", "2"] }] }
+  pairs = survey.tally(priced([1.0, 2.0]), [20, 10])
+  triples = each(
+    survey.tally(priced([1.0, 1.0, 2.0]), [10, 10, 0]),
+    survey.tally(priced([1.0, 1.0, 1.0]), [12, 4, 4]),
+  )
+  expect choices.fit(design, pairs + triples) fails FitError.collapsed([:dissimilarity("pair")])
+}

@@ -1,0 +1,26 @@
+// Recognizes weights that could grow forever, and fit better all the way.
+
+import ./likelihood { Sample }
+
+// The part of a direction, or of a margin, that's put down to its not being found exactly.
+const noise = 1e-8
+
+// If moving the weights in this direction widens some chosen option's lead and narrows none,
+// returns the columns that it involves. Such a sample has no peak, and Newton's steps soon point
+// this way.
+pub fn along(sample: Sample, direction: [F64]) -> List<Size>? {
+  largest = try direction.map(value => value.abs()).max()
+  columns =
+    List.filled_by(direction.size, k => Size(k)).filter(k => direction[k].abs() > noise * largest)
+
+  var widens_a_lead = false
+  for at in 0..sample.row_count {
+    row = sample.row(at)
+    gain = columns.sum(k => row[k] * direction[k])
+    doubt = noise * columns.sum(k => (row[k] * direction[k]).abs())
+    if gain > doubt { return none }
+    if gain < -doubt { widens_a_lead = true }
+  }
+
+  if widens_a_lead { columns } else { none }
+}
