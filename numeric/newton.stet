@@ -16,25 +16,29 @@ const least_dissimilarity = 1e-4
 // Each list has the indexes of the numbers that are at fault.
 pub type Ending = peak | unbounded(List<Size>) | collapsed(List<Size>) | stuck
 
-pub type Climber {
+// Where a climb ended. `moving` has the indexes of the free numbers that no limit holds there.
+pub data Climb { ending: Ending, moving: List<Size>, point: List<F64>, here: Evaluation }
+
+type Climber {
   sample: read Sample,
   // The indexes of the numbers that may change.
-  free: List<Size>,
-  pub readonly point: List<F64>,
-  pub readonly here: Evaluation,
+  free: [Size],
+  point: List<F64>,
+  here: Evaluation,
 }
 
-pub fn Climber.new(sample: Sample, take point: List<F64>, take free: List<Size>) -> Climber {
-  here = sample.evaluate(point)
-  Climber { sample, free, point, here }
+pub fn climb(sample: Sample, start: [F64], free: [Size]) -> Climb {
+  var climber = Climber { sample, free, point: start, here: sample.evaluate(start) }
+  ending = climber.run()
+  Climb { ending, moving: climber.moving(), point: climber.point, here: climber.here }
 }
 
 // Returns the free numbers, apart from any dissimilarity that's pressed against its limit of 1.
-pub fn Climber.moving(self) -> List<Size> {
+fn Climber.moving(self) -> List<Size> {
   @free.filter(k => k < @sample.width or @point[k] < 1.0 or @here.gradient[k] < 0.0)
 }
 
-pub fn Climber.climb(edit self) -> Ending {
+fn Climber.run(edit self) -> Ending {
   for _ in 0..max_steps {
     step = @newton_step() else return :stuck
     if @is_negligible(step, 1.0) {

@@ -2,9 +2,9 @@ test "a weight climbs to the log of the odds, from near or far" {
   var sample = Sample.new(1, 0)
   for chosen in [0, 0, 0, 1] { sample.add([1.0, 0.0], [none, none], chosen) }
 
-  var climber = Climber.new(sample, [each(0.0, 30.0, -5000.0)], [0])
-  expect climber.climb() == :peak
-  expect climber.point[0].is_near(3.0.ln(), 1e-10)
+  top = climb(sample, [each(0.0, 30.0, -5000.0)], [0])
+  expect top.ending == :peak
+  expect top.point[0].is_near(3.0.ln(), 1e-10)
 }
 
 // Two equal options in a nest take 2^L / (2^L + 1) from a third, which is at most two thirds.
@@ -13,8 +13,8 @@ test "a dissimilarity climbs to its peak, or stops at 1" {
   var sample = Sample.new(0, 1)
   for chosen in List.filled(nested, 0) + [2, 2] { sample.add([], [0, 0, none], chosen) }
 
-  var climber = Climber.new(sample, [each(0.01, 0.5, 1.0)], [0])
-  expect climber.climb() == :peak
-  expect climber.point[0].is_near(expected, 1e-10)
-  expect climber.moving().is_empty() == (expected == 1.0)
+  top = climb(sample, [each(0.01, 0.5, 1.0)], [0])
+  expect top.ending == :peak
+  expect top.point[0].is_near(expected, 1e-10)
+  expect top.moving.is_empty() == (expected == 1.0)
 }

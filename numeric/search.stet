@@ -2,7 +2,7 @@
 
 import math
 import ./likelihood { Sample }
-import ./newton { Climber, Ending }
+import ./newton { Climb, Ending }
 import ./symmetric { Symmetric }
 
 pub data Peak { point: List<F64>, log_likelihood: F64 }
@@ -24,16 +24,45 @@ pub fn maximize(sample: Sample, start: [F64], free: [Size]) -> Peak fails Obstac
   check_independent(directions(sample, weights), weights)
 
   // While the dissimilarities stand still the likelihood is concave, so any start will do.
-  var climber = Climber.new(sample, start, weights)
-  check_peak(climber.climb())
+  var best = newton.climb(sample, start, weights)
+  check_peak(best.ending)
 
-  if free.any(k => k >= sample.width) {
-    check_independent(sample.evaluate(climber.point, :expected).information, free)
-    climber = Climber.new(sample, climber.point, free)
-    check_peak(climber.climb())
+  if free.size > weights.size {
+    check_independent(sample.evaluate(best.point, :expected).information, free)
+    best = climb_nests(sample, best.point, free)
+    check_peak(best.ending)
   }
 
-  Peak { point: climber.point, log_likelihood: climber.here.log_likelihood }
+  Peak { point: best.point, log_likelihood: best.here.log_likelihood }
+}
+
+// With few records, a nest can have one peak where it matters little and another where it matters a
+// lot. So after the first climb, this starts again with each loosely known nest at the other end of
+// its range.
+fn climb_nests(sample: Sample, start: [F64], free: [Size]) -> Climb {
+  weights = free.filter(k => k < sample.width)
+  var best = newton.climb(sample, start, free)
+  for nest in loose_nests(sample, best.point, free) {
+    var point = copy best.point
+    point[nest] = if point[nest] > 0.02 { point[nest] / 20.0 } else { 1.0 }
+    other = newton.climb(sample, newton.climb(sample, point, weights).point, free)
+    if other.here.log_likelihood > best.here.log_likelihood + 1e-6 { best = other }
+  }
+
+  best
+}
+
+// Returns the dissimilarities whose standard error is over a tenth of their value. Trying the
+// others again would make a large fit many times slower.
+fn loose_nests(sample: Sample, point: [F64], free: [Size]) -> List<Size> {
+  covariance = sample.evaluate(point, :expected).information.select(free).factor()?.inverse()
+  var loose = List<Size>()
+  for at, k in free {
+    is_firm = covariance is some(known) and known.at(at, at).sqrt() <= point[k] / 10.0
+    if k >= sample.width and not is_firm { loose.push(k) }
+  }
+
+  loose
 }
 
 fn check_peak(ending: Ending) fails Obstacle {

@@ -83,6 +83,17 @@ pub fn Cholesky.solve(self, target: [F64]) -> List<F64> {
   x
 }
 
+// Returns the inverse of the factored matrix.
+pub fn Cholesky.inverse(self) -> Symmetric {
+  rows = List.filled_by(@rows.size, i => {
+    var column = @solve(List.filled_by(@rows.size, j => if i == j { 1.0 } else { 0.0 }))
+    column.truncate(i + 1)
+    column
+  })
+
+  Symmetric { rows }
+}
+
 fn Cholesky.solve_lower(self, target: [F64]) -> List<F64> {
   var x = List<F64>()
   for i, row in @rows { x.push((target[i] - math.dot(row[..i], x)) / row[i]) }

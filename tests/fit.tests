@@ -92,3 +92,13 @@ test "only a parameter of the design can be held, once, at a value that it can h
     _
   )
 }
+
+// The climb from the multinomial model ends at a lower peak, where the transit nest is at 1.
+test "a small survey with two peaks gets the higher one" {
+  records = survey.draw_from(survey.lopsided(), 7, 30)
+  best = choices.fit(survey.design, records).log_likelihood
+  for value in [0.05, 0.15, 0.3, 0.6, 1.0] {
+    design = Design { ..survey.design, held: [(:dissimilarity("transit"), value)] }
+    expect choices.fit(design, records).log_likelihood < best
+  }
+}

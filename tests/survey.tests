@@ -21,10 +21,18 @@ pub fn point_of(fitted: Model) -> List<F64> {
   (fitted.weights + fitted.constants).map(pair => pair.1) + fitted.nests.map(pair => pair.1)
 }
 
+// People with tastes that the design has no constants for.
+pub fn lopsided() -> Model {
+  weights: List<(Text, F64)> = [("minutes", -0.02), ("dollars", -0.1)]
+  constants: List<(Text, F64)> = [("car", 0.5), ("walk", -1.0), ("bus", 0.5)]
+  Model.new(weights, constants, [(nests[0], 0.1), (nests[1], 0.9)])
+}
+
+pub fn draw(seed: u16, count: Size) -> List<Record> { draw_from(model(truth), seed, count) }
+
 // Draws choices by the textbook's formula, from menus that lack a mode a quarter of the time.
-pub fn draw(seed: u16, count: Size, point: [F64] = truth) -> List<Record> {
+pub fn draw_from(source: Model, seed: u16, count: Size) -> List<Record> {
   var rng = random.new(seed)
-  source = model(point)
   List.filled_by(count, _ => {
     var options = ["car", "bus", "taxi", "walk", "train"].map(name => {
       attributes: List<F64> = [F64(rng.between(10, 60)), F64(rng.between(0, 10))]
