@@ -3,4 +3,4 @@
 
 pub module
 
-part menu, model, records, design, fitting
+part menu, model, records, design, fitting, estimates

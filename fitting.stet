@@ -47,8 +47,6 @@ pub FitError is Shown {
   }
 }
 
-pub type Fit { pub readonly model: Model, pub readonly log_likelihood: F64 }
-
 // Finds the weights, constants and dissimilarities under which the records are likeliest.
 pub fn fit(design: Design, records: [Record]) -> Fit fails FitError | ModelError {
   claim every index in 0..records.size {
@@ -88,9 +86,7 @@ fn estimate(design: Design, records: [Record]) -> Fit fails FitError | ModelErro
   var start = design.start()
   for k, unit in units { start[k] *= unit }
   peak = search.maximize(sample, start, free) catch obstacle { fail explain(obstacle, parameters) }
-
-  model = design.model_at(List.filled_by(units.size, k => peak.point[k] / units[k]))
-  Fit { model, log_likelihood: peak.log_likelihood }
+  Fit.at(peak, units, design)
 }
 
 fn explain(obstacle: search.Obstacle, parameters: [Parameter]) -> FitError {

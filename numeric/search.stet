@@ -5,7 +5,13 @@ import ./likelihood { Sample }
 import ./newton { Climb, Ending }
 import ./symmetric { Symmetric }
 
-pub data Peak { point: List<F64>, log_likelihood: F64 }
+pub type Peak {
+  pub readonly point: List<F64>,
+  pub readonly log_likelihood: F64,
+  // The indexes of the numbers that are neither held nor at a limit, and their covariance.
+  moving: List<Size>,
+  covariance: Symmetric,
+}
 
 // Each list has indexes into a point.
 pub type Obstacle =
@@ -33,7 +39,22 @@ pub fn maximize(sample: Sample, start: [F64], free: [Size]) -> Peak fails Obstac
     check_peak(best.ending)
   }
 
-  Peak { point: best.point, log_likelihood: best.here.log_likelihood }
+  Climb { point, moving, here, .. } = take best
+  factor = here.information.select(moving).factor() else panic("a peak is curved every way")
+  Peak { point, log_likelihood: here.log_likelihood, moving, covariance: factor.inverse() }
+}
+
+// Returns the standard error of a weighted sum of the point's numbers, if any of them was
+// estimated.
+pub fn Peak.standard_error(self, slopes: [F64]) -> F64? {
+  if @moving.all(k => slopes[k] == 0.0) { return none }
+
+  var variance = 0.0
+  for i, a in @moving {
+    for j, b in @moving { variance += slopes[a] * slopes[b] * @covariance.at(i, j) }
+  }
+
+  variance.sqrt()
 }
 
 // With few records, a nest can have one peak where it matters little and another where it matters a

@@ -1,0 +1,80 @@
+// What a fit found, how sure it is, and the trade-offs that follow.
+
+part of choices
+
+import ./numeric/search
+
+// The standard error is none for a parameter that was held, and for a dissimilarity that stopped at
+// its limit of 1. The others' errors take those as known.
+pub data Estimate { value: F64, standard_error: F64? }
+
+// An attribute is `weightless` if its weight is zero, or so small that dividing by it overflows.
+pub type TradeOffError = unknown_attribute(Text) | weightless(Text)
+
+pub TradeOffError is Shown {
+  fn text(self) -> Text {
+    match self {
+      :unknown_attribute(name) => "the model has no attribute named {name}"
+      :weightless(name) => "{name} has no weight, so nothing can be valued in it"
+    }
+  }
+}
+
+pub type Fit {
+  pub readonly model: Model,
+  // These are in the order of `Design.parameters`.
+  pub readonly estimates: Map<Parameter, Estimate>,
+  pub readonly log_likelihood: F64,
+  // Each of the peak's numbers is a parameter times its unit. Variances are kept that way, since
+  // they could overflow in the caller's units.
+  peak: search.Peak,
+  units: List<F64>,
+}
+
+// Returns how many units of `currency` matter as much as one unit of `attribute`. So
+// `trade_off("minutes", "dollars")` is the dollars that people would pay to save a minute. It's
+// negative if they want more of one and less of the other.
+pub fn Model.trade_off(self, attribute: Str, currency: Str) -> F64 fails TradeOffError {
+  claim if succeeds { result.is_finite() }
+  claim if succeeds {
+    any top in @weights {
+      any bottom in @weights {
+        top.0 == attribute and bottom.0 == currency and result == top.1 / bottom.1
+      }
+    }
+  }
+
+  ratio = @weights[@column(attribute)].1 / @weights[@column(currency)].1
+  if not ratio.is_finite() { fail :weightless(currency) }
+  ratio
+}
+
+// Returns `Model.trade_off`, with its standard error by the delta method. That's only a fair guide
+// if the currency's weight is several of its own standard errors away from zero.
+pub fn Fit.trade_off(self, attribute: Str, currency: Str) -> Estimate fails TradeOffError {
+  value = @model.trade_off(attribute, currency)
+  (top, bottom) = (@model.column(attribute), @model.column(currency))
+
+  var slopes = List.filled(@units.size, 0.0)
+  slopes[top] += 1.0
+  slopes[bottom] -= @peak.point[top] / @peak.point[bottom]
+  scale = @model.weights[bottom].1.abs() * @units[top]
+  standard_error = @peak.standard_error(slopes).map(error => error / scale)
+  Estimate { value, standard_error }
+}
+
+fn Model.column(self, attribute: Str) -> Size fails TradeOffError {
+  @weights.find_where(pair => pair.0 == attribute) else fail :unknown_attribute(attribute)
+}
+
+fn Fit.at(take peak: search.Peak, take units: List<F64>, design: Design) -> Fit fails ModelError {
+  var estimates = Map<Parameter, Estimate>()
+  for k, parameter in design.parameters() {
+    slopes = List.filled_by(units.size, at => if at == k { 1.0 } else { 0.0 })
+    standard_error = peak.standard_error(slopes).map(error => error / units[k])
+    estimates[parameter] = Estimate { value: peak.point[k] / units[k], standard_error }
+  }
+
+  model = design.model_at(estimates.map((_, found) => found.value))
+  Fit { model, estimates, log_likelihood: peak.log_likelihood, peak, units }
+}
