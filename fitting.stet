@@ -23,6 +23,8 @@ pub type FitError =
   // These dissimilarities fall toward zero, where their nests' members would be perfect
   // substitutes.
   | collapsed(List<Parameter>)
+  // Floats can't hold these, in the units and over the range that their attributes have.
+  | too_extreme(List<Parameter>)
   // The search found no peak, and no reason why there would be none.
   | not_converged
 
@@ -42,6 +44,8 @@ pub FitError is Shown {
       :unbounded(parameters) =>
         "some choices are predicted perfectly, so nothing bounds {in_words(parameters)}"
       :collapsed(parameters) => "the records push {in_words(parameters)} toward zero"
+      :too_extreme(parameters) =>
+        "the numbers are too large or too small to compute {in_words(parameters)}"
       :not_converged => "the search didn't reach a peak of the likelihood"
     }
   }
@@ -83,10 +87,25 @@ fn estimate(design: Design, records: [Record]) -> Fit fails FitError | ModelErro
     + List.filled(sample.nest_count, 1.0)
   parameters = design.parameters()
   free = List.filled_by(units.size, k => Size(k)).filter(k => not design.holds(parameters[k]))
-  var start = design.start()
-  for k, unit in units { start[k] *= unit }
+  given = design.start()
+  start = List.filled_by(units.size, k => given[k] * units[k])
+  check_range(
+    parameters,
+    k => k >= sample.width or (sample.is_in_range(k) and start[k] / units[k] == given[k]),
+  )
+
   peak = search.maximize(sample, start, free) catch obstacle { fail explain(obstacle, parameters) }
+  check_range(parameters, k => (peak.point[k] / units[k]).is_finite())
   Fit.at(peak, units, design)
+}
+
+fn check_range(parameters: [Parameter], is_in_range: fn(Size) -> Bool) fails FitError {
+  var extreme = List<Parameter>()
+  for k, parameter in parameters {
+    if not is_in_range(k) { extreme.push(parameter) }
+  }
+
+  if not extreme.is_empty() { fail :too_extreme(extreme) }
 }
 
 fn explain(obstacle: search.Obstacle, parameters: [Parameter]) -> FitError {

@@ -52,6 +52,7 @@ pub type Model {
   constant_of: Map<Text, F64>,
   nest_of: Map<Text, Size>,
 }
+  claim every entry in @nests { 0.0 < entry.1 <= 1.0 }
 
 // Makes a model from known numbers: each attribute with its weight, options with their constants,
 // and nests with their dissimilarities.

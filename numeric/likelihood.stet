@@ -98,6 +98,11 @@ pub fn Sample.rescale(edit self, column: Size) -> F64 {
   unit
 }
 
+// Whether a column's squares can be added up over any sample, with room to spare.
+pub fn Sample.is_in_range(self, column: Size) -> Bool {
+  @magnitudes(column).all(size => size < 1e100)
+}
+
 pub fn Sample.evaluate(self, point: [F64], kind: Information = :observed) -> Evaluation {
   require point.size == @width + @nest_count
 

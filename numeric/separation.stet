@@ -5,13 +5,15 @@ import ./likelihood { Sample }
 // The part of a direction, or of a margin, that's put down to its not being found exactly.
 const noise = 1e-8
 
-// If moving the weights in this direction widens some chosen option's lead and narrows none,
+// If moving the weights along this step widens some chosen option's lead and narrows none,
 // returns the columns that it involves. Such a sample has no peak, and Newton's steps soon point
 // this way.
-pub fn along(sample: Sample, direction: [F64]) -> List<Size>? {
-  largest = try direction.map(value => value.abs()).max()
-  columns =
-    List.filled_by(direction.size, k => Size(k)).filter(k => direction[k].abs() > noise * largest)
+pub fn along(sample: Sample, step: [F64]) -> List<Size>? {
+  largest = try step.map(value => value.abs()).max()
+  if largest == 0.0 { return none }
+
+  direction = step.map(value => value / largest)
+  columns = List.filled_by(direction.size, k => Size(k)).filter(k => direction[k].abs() > noise)
 
   var widens_a_lead = false
   for at in 0..sample.row_count {

@@ -124,3 +124,14 @@ test "a nest collapses if its best member always wins, or if a second member dra
   )
   expect choices.fit(design, pairs + triples) fails FitError.collapsed([:dissimilarity("pair")])
 }
+
+test "numbers that would overflow are refused" {
+  records = each(
+    survey.tally(priced([-1e308, 1e308]), [3, 1]),
+    survey.tally(priced([0.0, 5e-324]), [3, 1]),
+    survey.tally(priced([0.0, 1.0, 2.0, 1e200]), [3, 1, 1, 0]),
+  )
+  expect choices.fit(Design { attributes: ["price"] }, records) fails FitError.too_extreme([
+    :weight("price"),
+  ])
+}

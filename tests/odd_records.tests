@@ -1,0 +1,55 @@
+// Tiny surveys, which are full of ties and of reasons to have no answer.
+
+import choices { Design, FitError, Nest, Option, Record }
+
+type Place = Int where 0 <= it < 3
+data Drawn<T> { values: [(T, T); 3], chosen: Place, closed: Place }
+
+const pair = Nest { name: "pair", members: ["0", "1"] }
+
+fn to_record<T: Plain>(drawn: Drawn<T>, number: fn(T) -> F64) -> Record {
+  options = List.filled_by(3, at => {
+    attributes: List<F64> = [number(drawn.values[at].0), number(drawn.values[at].1)]
+    Option { name: "{at}", attributes, is_available: at == drawn.chosen or at != drawn.closed }
+  })
+
+  Record { options, chosen: drawn.chosen }
+}
+
+// With differences of at most 2, each edge of a cone of separating weights lies on this grid.
+fn can_be_separated(records: [Record]) -> Bool {
+  grid = [-2.0, -1.0, 0.0, 1.0, 2.0]
+  grid.any(a => grid.any(b => {
+    leads = records.flat_map(record => {
+      best = record.options[record.chosen].attributes
+      record.options.filter(option => option.is_available).map(option => {
+        a * (best[0] - option.attributes[0]) + b * (best[1] - option.attributes[1])
+      })
+    })
+
+    (a != 0.0 or b != 0.0) and leads.all(lead => lead >= 0.0)
+  }))
+}
+
+test "a multinomial fit fails just when there's no single peak" (drawn: List<Drawn<Place>>) {
+  records = drawn.map(one => to_record(one, value => F64(value)))
+  _ = choices.fit(Design { attributes: ["x", "y"] }, records) catch FitError(reason) {
+    expect reason is :no_records | :never_differs(_) | :confounded(_) | :unbounded(_)
+    expect can_be_separated(records)
+    return
+  }
+
+  expect not can_be_separated(records)
+}
+
+test "any floats give a failure or a sound fit" (drawn: List<Drawn<F64>>, is_nested: Bool) {
+  records = drawn.map(one => to_record(one, value => value))
+  design = Design { attributes: ["x", "y"], nests: if is_nested { [pair] } else { [] } }
+  fit = choices.fit(design, records) catch FitError(_) { return }
+
+  by_chance = -records.sum(record => F64(record.options.count(option => option.is_available)).ln())
+  expect by_chance - 1e-9 <= fit.log_likelihood <= 0.0
+  for _, found in fit.estimates {
+    if found.standard_error is some(error) { expect error > 0.0 }
+  }
+}
