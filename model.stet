@@ -53,6 +53,7 @@ pub type Model {
   nest_of: Map<Text, Size>,
 }
   claim every entry in @nests { 0.0 < entry.1 <= 1.0 }
+  claim every _, nest in @nest_of { nest < @nests.size }
 
 // Makes a model from known numbers: each attribute with its weight, options with their constants,
 // and nests with their dissimilarities.
