@@ -6,7 +6,7 @@
 import math
 import sorted
 import ./logit
-import ./symmetric { Symmetric, add_scaled }
+import ./symmetric { Sum, Symmetric, add_scaled }
 
 // Each available option is a row of `width` values, less those of the option that was chosen from
 // its menu. So a large common offset costs no precision, and a chosen option's utility is zero.
@@ -31,6 +31,8 @@ pub data Evaluation { log_likelihood: F64, gradient: List<F64>, information: Sym
 // The observed information is for the choices that were made. The expected one is its average over
 // those that could have been, and is singular just when some change of the point alters no share.
 pub type Information = observed | expected
+
+data Derivatives { gradient: List<F64>, information: Sum }
 
 // Working space that's reused from menu to menu.
 data Scratch {
@@ -107,8 +109,7 @@ pub fn Sample.evaluate(self, point: [F64], kind: Information = :observed) -> Eva
   require point.size == @width + @nest_count
 
   zeros = List.filled(point.size, 0.0)
-  information = Symmetric.zero(point.size)
-  var total = Evaluation { log_likelihood: 0.0, gradient: zeros, information }
+  var total = Derivatives { gradient: zeros, information: Sum.new(point.size) }
   var scratch = Scratch { mean: zeros, deviation: zeros }
 
   // The search compares likelihoods that differ in their last few digits.
@@ -120,8 +121,8 @@ pub fn Sample.evaluate(self, point: [F64], kind: Information = :observed) -> Eva
     @add_within_nests(groups, point, kind, edit scratch, edit total)
   }
 
-  total.log_likelihood = log_likelihood.value()
-  total
+  information = total.information.total()
+  Evaluation { log_likelihood: log_likelihood.value(), gradient: total.gradient, information }
 }
 
 // Fills in a menu's probabilities and slopes, and returns the log of its choice's probability. A
@@ -152,7 +153,7 @@ fn Sample.find_probabilities(self, groups: [Group], point: [F64], edit scratch: 
 }
 
 // Adds the derivatives of the choice of a group, as if each log-sum were linear in the point.
-fn add_between_groups(groups: [Group], edit scratch: Scratch, edit total: Evaluation) {
+fn add_between_groups(groups: [Group], edit scratch: Scratch, edit total: Derivatives) {
   size = scratch.mean.size
   scratch.mean.fill(0.0)
   for g, share in scratch.between {
@@ -180,7 +181,7 @@ fn Sample.add_within_nests(
   point: [F64],
   kind: Information,
   edit scratch: Scratch,
-  edit total: Evaluation,
+  edit total: Derivatives,
 ) {
   for g, group in groups {
     own = @width + (group.nest else continue)

@@ -3,7 +3,7 @@
 import math
 import ./likelihood { Sample }
 import ./newton { Climb, Ending }
-import ./symmetric { Symmetric }
+import ./symmetric { Sum, Symmetric }
 
 pub type Peak {
   pub readonly point: List<F64>,
@@ -103,12 +103,12 @@ fn check_independent(matrix: Symmetric, indexes: [Size]) fails Obstacle {
 // Sums the outer products of the rows, in these columns. Each row is scaled to a length of 1, or a
 // single huge one would make its columns look proportional.
 fn directions(sample: Sample, columns: [Size]) -> Symmetric {
-  var total = Symmetric.zero(sample.width), row = List.filled(sample.width, 0.0)
+  var sum = Sum.new(sample.width), row = List.filled(sample.width, 0.0)
   for at in 0..sample.row_count {
     for k in columns { row[k] = sample.row(at)[k] }
     square = math.dot(row, row)
-    if square > 0.0 { total.add_outer(row, 1.0 / square) }
+    if square > 0.0 { sum.add_outer(row, 1.0 / square) }
   }
 
-  total
+  sum.total()
 }

@@ -2,33 +2,62 @@
 
 import math
 
-// A column counts as a combination of others if they leave less than this part of its variance
-// unexplained. Rounding can leave about a hundredth of that in the sums over a million records.
+// A combination of columns counts as zero if its variance is less than this part of its terms'.
+// That's about a thousand times what rounding can leave in a Sum.
 const least_pivot = 1e-11
 
 // Each row ends at the diagonal.
 pub type Symmetric { rows: List<List<F64>> }
 
-// The lower triangular L for which L times its transpose is a given matrix.
-pub type Cholesky { rows: List<List<F64>> = [] }
+// The lower triangular L for which L times its transpose is a given matrix, and that matrix's
+// diagonal.
+pub type Cholesky { rows: List<List<F64>> = [], diagonal: List<F64> = [] }
 
-pub fn Symmetric.zero(size: Size) -> Symmetric {
-  Symmetric { rows: List.filled_by(size, row => List.filled(row + 1, 0.0)) }
+// A symmetric matrix that's being added up. Over a million like terms, a plain sum's rounding would
+// make a singular matrix look regular, so terms gather in `recent` and are carried over in batches.
+pub type Sum { settled: Symmetric, recent: Symmetric, recent_count: Size = 0 }
+
+pub fn Sum.new(size: Size) -> Sum {
+  zero = Symmetric { rows: List.filled_by(size, row => List.filled(row + 1, 0.0)) }
+  Sum { settled: zero, recent: zero }
 }
 
-pub fn Symmetric.at(self, i: Size, j: Size) -> F64 { @rows[max(i, j)][min(i, j)] }
-
 // Adds to an entry, which is the same one as its mirror image.
-pub fn Symmetric.add(edit self, i: Size, j: Size, amount: F64) {
-  @rows[max(i, j)][min(i, j)] += amount
+pub fn Sum.add(edit self, i: Size, j: Size, amount: F64) {
+  @recent.rows[max(i, j)][min(i, j)] += amount
 }
 
 // Adds a multiple of a vector's outer product with itself.
-pub simd fn Symmetric.add_outer(edit self, vector: [F64], factor: F64) {
+pub simd fn Sum.add_outer(edit self, vector: [F64], factor: F64) {
   for i, value in vector {
-    if value != 0.0 { add_scaled(edit @rows[i], vector[..i + 1], factor * value) }
+    if value != 0.0 {
+      add_scaled(edit @recent.rows[i], vector[..i + 1], factor * value)
+    }
   }
+
+  @recent_count += 1
+  if @recent_count == 64 { @settle() }
 }
+
+pub fn Sum.total(edit self) -> Symmetric {
+  @settle()
+  @settled
+}
+
+// What's lost in each addition stays behind for the next batch, as in Kahan's summation.
+fn Sum.settle(edit self) {
+  for i, edit row in @settled.rows {
+    for j, edit recent in @recent.rows[i] {
+      before = row[j]
+      row[j] += recent
+      recent -= row[j] - before
+    }
+  }
+
+  @recent_count = 0
+}
+
+pub fn Symmetric.at(self, i: Size, j: Size) -> F64 { @rows[max(i, j)][min(i, j)] }
 
 pub inline fn add_scaled(edit total: [F64], vector: [F64], factor: F64) {
   require total.size == vector.size
@@ -104,7 +133,16 @@ fn Cholesky.solve_lower(self, target: [F64]) -> List<F64> {
 fn Cholesky.grow(edit self, before_diagonal: [F64], diagonal: F64) -> Bool {
   row = @solve_lower(before_diagonal)
   pivot = diagonal - math.dot(row, row)
-  has_pivot = pivot > least_pivot * diagonal.abs()
-  if has_pivot { @rows.push(row + [pivot.sqrt()]) }
+
+  // The pivot is what's left when the earlier columns are taken from this one. They can be far
+  // larger than it is, and so can their rounding.
+  taken =
+    math.sum_of_pairs(@solve(before_diagonal), @diagonal, (amount, size) => amount * amount * size)
+  has_pivot = pivot > least_pivot * (diagonal.abs() + taken)
+  if has_pivot {
+    @rows.push(row + [pivot.sqrt()])
+    @diagonal.push(diagonal)
+  }
+
   has_pivot
 }

@@ -1,9 +1,9 @@
 import random
 
 fn gram(vectors: [List<F64>]) -> Symmetric {
-  var matrix = Symmetric.zero(vectors[0].size)
+  var matrix = Sum.new(vectors[0].size)
   for vector in vectors { matrix.add_outer(vector, 1.0) }
-  matrix
+  matrix.total()
 }
 
 test "solving undoes multiplying" (seed: u16) {
@@ -21,6 +21,12 @@ test "only a positive definite matrix has a factor" {
   expect matrix.factor() is none
   expect matrix.factor(1e-6) is not none and matrix.select([1]).factor() is not none
 
-  matrix.add(1, 1, each(-5.0, F64.nan(), F64.infinity()))
+  matrix.rows[1][1] += each(-5.0, F64.nan(), F64.infinity())
   expect matrix.factor() is none
+}
+
+test "a small column that's the difference of two large ones is dependent" {
+  large = 1000.0 + 0.1 * F64(each(0..20))
+  matrix = gram([[large, large, 0.0], [0.7, 0.6, 0.1]])
+  expect matrix.dependent([0, 1, 2]) == [0, 1, 2]
 }
