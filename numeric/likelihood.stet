@@ -6,7 +6,7 @@
 import math
 import sorted
 import ./logit
-import ./symmetric { Sum, Symmetric, add_scaled }
+import ./symmetric { Sum, Symmetric, add_scaled, carry }
 
 // Each available option is a row of `width` values, less those of the option that was chosen from
 // its menu. So a large common offset costs no precision, and a chosen option's utility is zero.
@@ -113,16 +113,17 @@ pub fn Sample.evaluate(self, point: [F64], kind: Information = :observed) -> Eva
   var scratch = Scratch { mean: zeros, deviation: zeros }
 
   // The search compares likelihoods that differ in their last few digits.
-  var log_likelihood = math.ExactSum.new()
+  var log_likelihood = math.ExactSum.new(), gradient = zeros
   for menu in @menus {
     groups = @groups[menu.start..menu.end]
     log_likelihood.add(@find_probabilities(groups, point, edit scratch))
     add_between_groups(groups, edit scratch, edit total)
     @add_within_nests(groups, point, kind, edit scratch, edit total)
+    carry(edit gradient, edit total.gradient)
   }
 
   information = total.information.total()
-  Evaluation { log_likelihood: log_likelihood.value(), gradient: total.gradient, information }
+  Evaluation { log_likelihood: log_likelihood.value(), gradient, information }
 }
 
 // Fills in a menu's probabilities and slopes, and returns the log of its choice's probability. A

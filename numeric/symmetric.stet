@@ -44,17 +44,20 @@ pub fn Sum.total(edit self) -> Symmetric {
   @settled
 }
 
-// What's lost in each addition stays behind for the next batch, as in Kahan's summation.
 fn Sum.settle(edit self) {
-  for i, edit row in @settled.rows {
-    for j, edit recent in @recent.rows[i] {
-      before = row[j]
-      row[j] += recent
-      recent -= row[j] - before
-    }
-  }
-
+  for i, edit row in @settled.rows { carry(edit row, edit @recent.rows[i]) }
   @recent_count = 0
+}
+
+// Moves `recent` into `settled`. What rounding would lose stays behind, as in Kahan's summation.
+pub fn carry(edit settled: [F64], edit recent: [F64]) {
+  require settled.size == recent.size
+
+  for at in 0..settled.size {
+    before = settled[at]
+    settled[at] += recent[at]
+    recent[at] -= settled[at] - before
+  }
 }
 
 pub fn Symmetric.at(self, i: Size, j: Size) -> F64 { @rows[max(i, j)][min(i, j)] }

@@ -1,5 +1,5 @@
 // When a million records share one menu, their rounding errors all lean the same way. That mustn't
-// be mistaken for evidence that tells the parameters apart.
+// be mistaken for evidence.
 
 import choices { Design, FitError, Nest, Option, Record }
 
@@ -8,11 +8,7 @@ const names: List<Text> = ["a", "b", "c"]
 fn main() {
   nest = Nest { name: "ab", members: ["a", "b"] }
   for counts in [[300_000, 400_000, 500_000], [700_000, 100_000, 300_000]] {
-    var records = List<Record>()
-    for chosen, count in counts {
-      records.grow_by(count, Record { options: names.map(name => Option { name }), chosen })
-    }
-
+    var records = tally(counts)
     check_confounded(Design { attributes: [], constants: ["a", "b"], nests: [nest] }, records)
 
     for edit record in records {
@@ -21,6 +17,24 @@ fn main() {
 
     check_confounded(Design { attributes: ["price"], constants: ["a", "b"] }, records)
   }
+
+  check_rare_baseline()
+}
+
+// Both constants rest on the one record that chose the baseline.
+fn check_rare_baseline() {
+  design = Design { attributes: [], constants: ["a", "b"] }
+  model = choices.fit(design, tally([700_000, 300_000, 1])).model
+  if not model.constant("a").is_near(700_000.0.ln(), 1e-8) { panic("rounding moved the estimate") }
+}
+
+fn tally(counts: [Int]) -> List<Record> {
+  var records = List<Record>()
+  for chosen, count in counts {
+    records.grow_by(count, Record { options: names.map(name => Option { name }), chosen })
+  }
+
+  records
 }
 
 fn check_confounded(design: Design, records: [Record]) {
