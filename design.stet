@@ -44,7 +44,7 @@ fn Design.start(self) -> List<F64> fails ModelError {
 // Whether an attribute's weight is asked for, though no menu offers two values of it.
 spec fn Design.is_hopeless(self, attribute: Size, records: [Record]) -> Bool {
   attribute < @attributes.size
-    and not @holds(:weight(@attributes[attribute]))
+    and (every pair in @held { pair.0 != :weight(@attributes[attribute]) })
     and every record in records { not record.contrasts(attribute) }
 }
 

@@ -67,6 +67,14 @@ pub fn fit(design: Design, records: [Record]) -> Fit fails FitError | ModelError
     }
   }
 
+  claim if fails FitError.never_differs(names) {
+    not names.is_empty() and every name in names {
+      any at in 0..design.attributes.size {
+        design.attributes[at] == name and design.is_hopeless(at, records)
+      }
+    }
+  }
+
   rejected = rejections(records, design.attributes.size)
   if not rejected.is_empty() { fail FitError.rejected(rejected) }
   if records.is_empty() { fail FitError.no_records }
