@@ -13,3 +13,16 @@
 5. The weights that I get are at a peak of the likelihood of my records. If the records don't settle them, I get a failure and not a number.
 6. Adding an option never raises the share of another.
 7. The units of my attributes, and the order of my records and options, don't change what's predicted.
+
+## Other rules
+- Indexes of records and options count from 0.
+- `fit` reports one kind of failure at a time: rejected records first, then attributes that never differ, then mistakes in the design, and then the rest.
+- An attribute differs if two available options of one menu have unequal values, however close.
+- An unavailable option's attributes are never read, so they may be missing or NaN.
+- A record with one available option is accepted, and changes nothing. A menu with none has no shares, and is refused.
+- Options of one name may share a menu. They have the same constant and nest, and a market's shares add them up.
+- A dissimilarity that the records would push above 1 is returned as 1. Like a held parameter, it has no standard error.
+- A dissimilarity that falls below 0.0001 counts as collapsed.
+- Attributes count as confounded if they're proportional, or add up, to about five digits.
+- An attribute is too extreme if one of its differences is 1e100 times the median one.
+- Standard errors take the records as independent, so they're too small if one person made several of the choices.
