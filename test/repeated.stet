@@ -7,9 +7,10 @@ const names: List<Text> = ["a", "b", "c"]
 
 fn main() {
   nest = Nest { name: "ab", members: ["a", "b"] }
+  nested = Design { attributes: [], constants: ["a", "b"], nests: [nest] }
   for counts in [[300_000, 400_000, 500_000], [700_000, 100_000, 300_000]] {
     var records = tally(counts)
-    check_confounded(Design { attributes: [], constants: ["a", "b"], nests: [nest] }, records)
+    check_confounded(nested, records)
 
     for edit record in records {
       for at, price in [0.3, 1.7, 1.1] { record.options[at].attributes.push(price) }
