@@ -61,6 +61,7 @@ pub fn fit(design: Design, records: [Record]) -> Fit fails FitError | ModelError
 
   spec are_sound = every record in records { record.is_sound(design.attributes.size) }
   claim (fails FitError.rejected(_)) == not are_sound
+  claim if fails FitError.rejected(all) { all == rejections(records, design.attributes.size) }
   claim every at in 0..design.attributes.size {
     if are_sound and not records.is_empty() and design.is_hopeless(at, records) {
       fails FitError.never_differs(names) and names.has(design.attributes[at])

@@ -36,6 +36,12 @@ pub MarketError is Shown {
   }
 }
 
+spec fn Option.is_sound(self, attribute_count: Int) -> Bool {
+  if @is_available {
+    @attributes.size == attribute_count and every x in @attributes { x.is_finite() }
+  }
+}
+
 fn Option.is_malformed(self, attribute_count: Size) -> Bool {
   @is_available and (@attributes.size != attribute_count or @attributes.any(x => not x.is_finite()))
 }

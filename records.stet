@@ -26,10 +26,16 @@ spec fn Record.chose_unavailable(self) -> Bool {
 }
 
 spec fn Record.is_sound(self, attribute_count: Int) -> Bool {
-  0 <= @chosen < @options.size and @options[@chosen].is_available and every option in @options {
-    if option.is_available {
-      option.attributes.size == attribute_count and every x in option.attributes { x.is_finite() }
-    }
+  0 <= @chosen < @options.size
+    and @options[@chosen].is_available
+    and every option in @options { option.is_sound(attribute_count) }
+}
+
+spec fn Record.has_flaw(self, flaw: Flaw, attribute_count: Int) -> Bool {
+  match flaw {
+    :chose_unavailable => @chose_unavailable()
+    :chose_unlisted => @chosen < 0 or @chosen >= @options.size
+    :bad_attributes(at) => 0 <= at < @options.size and not @options[at].is_sound(attribute_count)
   }
 }
 
@@ -42,8 +48,11 @@ pub fn rejections(records: [Record], attribute_count: Size) -> List<Rejection> {
   claim every found in result {
     0 <= found.index < records.size
       and not records[found.index].is_sound(attribute_count)
+      and records[found.index].has_flaw(found.reason, attribute_count)
       and (found.reason is :chose_unavailable) == records[found.index].chose_unavailable()
   }
+
+  claim every at in 1..result.size { result[at - 1].index < result[at].index }
 
   var rejected = List<Rejection>()
   for index, record in records {
@@ -56,6 +65,7 @@ pub fn rejections(records: [Record], attribute_count: Size) -> List<Rejection> {
 fn Record.flaw(self, attribute_count: Size) -> Flaw? {
   claim (result is none) == @is_sound(attribute_count)
   claim (result is some(:chose_unavailable)) == @chose_unavailable()
+  claim if result is some(flaw) { @has_flaw(flaw, attribute_count) }
 
   chosen = @options.get(@chosen) else return :chose_unlisted
   if not chosen.is_available { return :chose_unavailable }

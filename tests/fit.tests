@@ -65,6 +65,18 @@ test "a record that chose an unavailable option stops the fit" {
   ])
 }
 
+test "a fit lists each flawed record, and no sound one" {
+  var records = survey.draw(3, 20)
+  records[4].chosen = 5
+  records[9].options.push(Option { name: "ferry" })
+  records[19].options[records[19].chosen].is_available = false
+  expect choices.fit(survey.design, records) fails FitError.rejected([
+    Rejection { index: 4, reason: :chose_unlisted },
+    Rejection { index: 9, reason: :bad_attributes(5) },
+    Rejection { index: 19, reason: :chose_unavailable },
+  ])
+}
+
 test "a fit needs records and a sound design" {
   expect choices.fit(survey.design, []) fails FitError.no_records
   twice = Design { attributes: ["minutes", "minutes"] }
