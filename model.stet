@@ -7,6 +7,10 @@ import ./numeric/logit
 // Options that compete more closely with each other than with the rest. Members are options' names.
 pub data Nest { name: Text, members: List<Text> }
 
+spec fn Nest.overlaps(self, other: Nest) -> Bool {
+  any member in @members { other.members.has(member) }
+}
+
 // One of a model's numbers:
 // - The weight of an attribute is the utility of one more unit of it.
 // - The constant of an option is the utility that it has beyond its attributes.
@@ -52,8 +56,28 @@ pub type Model {
   constant_of: Map<Text, F64>,
   nest_of: Map<Text, Size>,
 }
-  claim every entry in @nests { 0.0 < entry.1 <= 1.0 }
-  claim every _, nest in @nest_of { nest < @nests.size }
+  claim are_sound_numbers(@weights) and are_sound_numbers(@constants) and are_sound_nests(@nests)
+  // Predictions read the two maps, which say just what the lists do.
+  claim every pair in @constants { @constant_of.get(pair.0) == pair.1 }
+  claim every option, _ in @constant_of {
+    any pair in @constants { pair.0 == option }
+  }
+  claim every at, entry in @nests {
+    every member in entry.0.members { @nest_of.get(member) == at }
+  }
+  claim every option, at in @nest_of { at < @nests.size and @nests[at].0.members.has(option) }
+
+spec fn are_sound_numbers(pairs: [(Text, F64)]) -> Bool {
+  pairs.all_distinct(pair => pair.0) and every pair in pairs { pair.1.is_finite() }
+}
+
+spec fn are_sound_nests(nests: [(Nest, F64)]) -> Bool {
+  nests.all_distinct(entry => entry.0.name)
+    and (every entry in nests { 0.0 < entry.1 <= 1.0 })
+    and every j in 0..nests.size {
+      every i in 0..j { not nests[i].0.overlaps(nests[j].0) }
+    }
+}
 
 // Makes a model from known numbers: each attribute with its weight, options with their constants,
 // and nests with their dissimilarities.
@@ -62,6 +86,13 @@ pub fn Model.new(
   take constants: List<(Text, F64)> = [],
   take nests: List<(Nest, F64)> = [],
 ) -> Model fails ModelError {
+  claim if succeeds {
+    identical((result.weights, result.constants, result.nests), (weights, constants, nests))
+  }
+
+  claim succeeds
+    == (are_sound_numbers(weights) and are_sound_numbers(constants) and are_sound_nests(nests))
+
   check_values(weights.map(((name, value)) => (Parameter.weight(name), value)))
   check_values(constants.map(((name, value)) => (Parameter.constant(name), value)))
   check_values(nests.map(((nest, value)) => (Parameter.dissimilarity(nest.name), value)))
@@ -129,7 +160,12 @@ pub fn Model.with_option(self, name: Str, constant: F64, nest: Str?) -> Model fa
 }
 
 // Returns an option's constant, which is 0 unless it was given one.
-pub fn Model.constant(self, option: Str) -> F64 { @constant_of.get(option) else 0.0 }
+pub fn Model.constant(self, option: Str) -> F64 {
+  claim every pair in @constants { pair.0 != option or result == pair.1 }
+  claim result == 0.0 or any pair in @constants { pair.0 == option }
+
+  @constant_of.get(option) else 0.0
+}
 
 fn Model.utility(self, option: Option) -> F64 {
   var total = @constant(option.name)
@@ -151,6 +187,11 @@ fn spread(probabilities: [F64], menu: [Option]) -> List<F64> {
 }
 
 fn check_values(values: [(Parameter, F64)]) fails ModelError {
+  claim succeeds
+    == (values.all_distinct(pair => pair.0) and every pair in values {
+      if pair.0 is :dissimilarity(_) { 0.0 < pair.1 <= 1.0 } else { pair.1.is_finite() }
+    })
+
   check_distinct(values.map(((parameter, _)) => parameter))
   for (parameter, value) in values {
     is_allowed = if parameter is :dissimilarity(_) { 0.0 < value <= 1.0 } else { value.is_finite() }
@@ -159,8 +200,12 @@ fn check_values(values: [(Parameter, F64)]) fails ModelError {
 }
 
 fn check_distinct(parameters: [Parameter]) fails ModelError {
+  claim succeeds == parameters.all_distinct(parameter => parameter)
+
   var seen = Set<Parameter>()
-  for parameter in parameters {
+  for at, parameter in parameters {
+    invariant every earlier in seen { parameters[..at].has(earlier) }
+
     if seen.has(parameter) { fail :repeated(parameter) }
     seen.add(parameter)
   }
@@ -168,6 +213,20 @@ fn check_distinct(parameters: [Parameter]) fails ModelError {
 
 // Returns the index of each member's nest.
 fn index_members(nests: [Nest]) -> Map<Text, Size> fails ModelError {
+  claim succeeds == every j in 0..nests.size {
+    every i in 0..j { not nests[i].overlaps(nests[j]) }
+  }
+
+  claim if succeeds {
+    every at, nest in nests {
+      every member in nest.members { result.get(member) == at }
+    }
+  }
+
+  claim if succeeds {
+    every option, at in result { at < nests.size and nests[at].members.has(option) }
+  }
+
   var nest_of = Map<Text, Size>()
   for at, nest in nests {
     for member in nest.members {
