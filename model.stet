@@ -147,16 +147,48 @@ pub fn Model.market_shares(self, menus: [List<Option>]) -> Map<Text, F64> fails 
 // Returns a model in which the options of this name have the given constant and nest, in place of
 // any that they had. No record can say what a new option's are, so they're the caller's judgment.
 pub fn Model.with_option(self, name: Str, constant: F64, nest: Str?) -> Model fails ModelError {
-  var constants = @constants.filter(((option, _)) => option != name), nests = @nests
-  constants.push((name, constant))
-  for edit entry in nests { entry.0.members.retain(member => member != name) }
-  if nest is some(joined) {
-    at = nests.find_where(entry => entry.0.name == joined)
-      else fail :unknown(:dissimilarity(joined))
-    nests[at].0.members.push(name)
+  claim succeeds
+    == (constant.is_finite() and (nest is none or any entry in @nests { nest == entry.0.name }))
+  claim if succeeds { identical(result.weights, @weights) }
+  claim if succeeds {
+    every option: Text {
+      result.constant(option) == if option == name { constant } else { @constant(option) }
+    }
   }
 
+  claim if succeeds {
+    result.nests.size == @nests.size and every at, (after, dissimilarity) in result.nests {
+      after.name == @nests[at].0.name
+        and dissimilarity == @nests[at].1
+        and after.members.has(name) == (nest == after.name)
+        and every other: Text {
+          other == name or after.members.has(other) == @nests[at].0.members.has(other)
+        }
+    }
+  }
+
+  if nest is some(joined) and not @nests.any(entry => entry.0.name == joined) {
+    fail :unknown(:dissimilarity(joined))
+  }
+
+  var constants = @constants.filter(((option, _)) => option != name)
+  prove are_sound_numbers(constants)
+  constants.push((name, constant))
+  prove are_sound_numbers(constants) == constant.is_finite()
+  nests = @nests.map(entry => (entry.0.with_membership(name, nest == entry.0.name), entry.1))
+  prove are_sound_nests(nests)
   Model.new(@weights, constants, nests)
+}
+
+fn Nest.with_membership(self, option: Str, is_member: Bool) -> Nest {
+  claim result.name == @name
+  claim every name: Text {
+    result.members.has(name) == if name == option { is_member } else { @members.has(name) }
+  }
+
+  var members = @members.filter(member => member != option)
+  if is_member { members.push(option) }
+  Nest { name: @name, members }
 }
 
 // Returns an option's constant, which is 0 unless it was given one.

@@ -1,4 +1,5 @@
 import choices { Model, Nest, Option }
+import ./survey
 
 fn menu(names: [Str]) -> List<Option> { names.map(name => Option { name }) }
 
@@ -17,6 +18,16 @@ test "an option's constant and nest can be replaced" {
   model = town().with_option("bus", 5.0, "transit").with_option("bus", 2.0.ln(), none)
   expect model.constant("bus") == 2.0.ln()
   expect model.shares(menu(["car", "bus", "train"])) == [0.25, 0.5, 0.25]
+}
+
+test "an option moves to the nest that's named, and the rest of the model stays" {
+  model = survey.lopsided().with_option("taxi", 0.25, "transit")
+  expect model.weights == [("minutes", -0.02), ("dollars", -0.1)]
+  expect model.constants == [("car", 0.5), ("walk", -1.0), ("bus", 0.5), ("taxi", 0.25)]
+  expect model.nests == [
+    (Nest { name: "road", members: ["car"] }, 0.1),
+    (Nest { name: "transit", members: ["bus", "train", "taxi"] }, 0.9),
+  ]
 }
 
 test "a misspelled nest and a constant that isn't a number are refused" {
