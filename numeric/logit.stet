@@ -36,8 +36,12 @@ pub fn probabilities(offers: [Offer], dissimilarities: [F64]) -> List<F64> {
   var shares = List.filled(offers.size, 0.0), between = List<F64>()
   for members in grouped {
     dissimilarity = if offers[members[0]].nest is some(nest) { dissimilarities[nest] } else { 1.0 }
-    var within = members.map(at => offers[at].utility - best)
-    between.push(soften(edit within, dissimilarity))
+
+    // Members are measured from their own best, or an outsider could round them into a tie.
+    var within = members.map(at => offers[at].utility)
+    own_best = within.max() else panic("a group has a member")
+    for edit utility in within { utility -= own_best }
+    between.push(own_best - best + soften(edit within, dissimilarity))
     for place, at in members { shares[at] = within[place] }
   }
 

@@ -42,6 +42,32 @@ test "adding an option raises no other share" (first: Drawn, rest: List<Drawn>, 
   }
 }
 
+// The menu's utilities are so close that they'd round together if measured from the newcomer's.
+test "wherever it's added, an option raises no share of a close race" (
+  first: Drawn,
+  rest: List<Drawn>,
+  added: Mode,
+  utility: i8,
+  place: u8,
+) {
+  model = Model.new([("minutes", 1e-17), ("dollars", 0.0)], nests: travel(1e-300, 1e-15).nests)
+  var menu = to_menu(first, rest)
+  before = model.shares(menu)
+
+  at = Int(place) % (menu.size + 1)
+  menu.insert(at, Option { name: added.name, attributes: [F64(utility) * 1e16, 0.0] })
+  after = model.shares(menu)
+  for k, share in after[..at] + after[at + 1..] { expect share <= before[k] + 1e-15 }
+}
+
+test "a better option doesn't round a nest's members into a tie" {
+  model = Model.new([("x", 1.0)], nests: [(Nest { name: "pair", members: ["a", "b"] }, 1e-300)])
+  menu =
+    [("a", 0.3), ("b", 0.1 + 0.2), ("c", 2.0)].map(((name, x)) => Option { name, attributes: [x] })
+  expect model.shares(menu[..2])[0] == 0.0
+  expect model.shares(menu)[0] == 0.0
+}
+
 test "a blue bus takes its riders from the red one, as far as they're alike" {
   (dissimilarity, car) = each((1.0, 1.0 / 3.0), (0.5, 2.0.sqrt() - 1.0), (1e-300, 0.5))
   model = Model.new([], nests: [(Nest { name: "bus", members: ["red", "blue"] }, dissimilarity)])
