@@ -3,6 +3,7 @@
 part of choices
 
 import ./numeric/logit
+import ./numeric/proportions
 
 // Options that compete more closely with each other than with the rest. Members are options' names.
 pub data Nest { name: Text, members: List<Text> }
@@ -110,13 +111,7 @@ pub fn Model.shares(self, menu: [Option]) -> List<F64> fails MenuError {
   }
 
   claim (fails :nothing_available) == every option in menu { not option.is_available }
-  tested claim if succeeds {
-    every share in result { 0.0 <= share <= 1.0 }
-  }
-
-  tested claim if succeeds {
-    result.sum().is_near(1.0, 4.0 * F64(menu.size) * F64.epsilon())
-  }
+  claim if succeeds { proportions.make_a_whole(result) }
 
   check_menu(menu, @weights.size)
   var offers = List<logit.Offer>()
@@ -207,14 +202,27 @@ fn Model.utility(self, option: Option) -> F64 {
 
 // Deals out the probabilities to the available options, and gives the others zero.
 fn spread(probabilities: [F64], menu: [Option]) -> List<F64> {
-  var shares = List.filled(menu.size, 0.0), next = 0
+  proved require probabilities.size == menu.count(option => option.is_available)
+  proved require proportions.make_a_whole(probabilities)
+
+  claim result.size == menu.size and proportions.make_a_whole(result)
+  claim every at, share in result { menu[at].is_available or share == 0.0 }
+
+  var shares = List<F64>(), next = 0
   for at, option in menu {
+    invariant shares.size == at and next == menu[..at].count(each => each.is_available)
+    invariant next <= probabilities.size and shares.sum() == probabilities[..next].sum()
+    invariant shares.sum() >= 0.0
+
     if option.is_available {
-      shares[at] = probabilities[next]
+      shares.push(probabilities[next])
       next += 1
+    } else {
+      shares.push(0.0)
     }
   }
 
+  proof proportions.allowance_grows(probabilities.size, shares.size)
   shares
 }
 

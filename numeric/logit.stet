@@ -1,5 +1,7 @@
 // The formulas for the probability of a choice.
 
+import ./proportions
+
 // An available option. Its nest is an index into the list of dissimilarities.
 pub data Offer { utility: F64, nest: Size? }
 
@@ -30,25 +32,21 @@ pub fn groups(nests: [Size?]) -> List<List<Size>> {
 
 // Returns each offer's probability: that of its group, times its own within the group.
 pub fn probabilities(offers: [Offer], dissimilarities: [F64]) -> List<F64> {
+  claim result.size == offers.size and proportions.make_a_whole(result)
+
   // A nest's log-sum would be lost to rounding if it were added to a large common utility.
-  best = offers.map(offer => offer.utility).max() else return []
-  grouped = groups(offers.map(offer => offer.nest))
-  var shares = List.filled(offers.size, 0.0), between = List<F64>()
-  for members in grouped {
+  best = offers.map(offer => offer.utility).max() else panic("a menu has an offer")
+  var amounts = List.filled(offers.size, 0.0)
+  for members in groups(offers.map(offer => offer.nest)) {
     dissimilarity = if offers[members[0]].nest is some(nest) { dissimilarities[nest] } else { 1.0 }
 
     // Members are measured from their own best, or an outsider could round them into a tie.
     var within = members.map(at => offers[at].utility)
     own_best = within.max() else panic("a group has a member")
     for edit utility in within { utility -= own_best }
-    between.push(own_best - best + soften(edit within, dissimilarity))
-    for place, at in members { shares[at] = within[place] }
+    appeal = (own_best - best + soften(edit within, dissimilarity)).exp()
+    for place, at in members { amounts[at] = appeal * within[place] }
   }
 
-  _ = soften(edit between, 1.0)
-  for group, members in grouped {
-    for at in members { shares[at] *= between[group] }
-  }
-
-  shares
+  proportions.of(amounts)
 }

@@ -89,6 +89,21 @@ test "shares sum to one at the ends of the floats" {
   }
 }
 
+// The proof that shares sum to one stands on a check at run time, which must never fail.
+test "any finite utilities have shares" (drawn: List<(Mode, F64)>, dissimilarity: F64) {
+  model = Model.new(
+    [("x", 1.0)],
+    nests: travel(if 0.0 < dissimilarity <= 1.0 { dissimilarity } else { 1.0 }, 5e-324).nests,
+  )
+  menu = drawn.map(((mode, x)) => Option {
+    name: mode.name,
+    attributes: [x],
+    is_available: x.is_finite(),
+  })
+
+  if menu.any(option => option.is_available) { expect model.shares(menu) succeeds }
+}
+
 test "an unavailable option's attributes aren't read" {
   closed = Option { name: "bus", attributes: [F64.nan()], is_available: false }
   awful = Option { name: "train", attributes: [1e300, 1e300] }
