@@ -36,6 +36,18 @@ pub MarketError is Shown {
   }
 }
 
+spec fn is_listed(name: Str, menus: [List<Option>]) -> Bool {
+  any menu in menus {
+    any option in menu { option.name == name }
+  }
+}
+
+spec fn is_on_offer(name: Str, menus: [List<Option>]) -> Bool {
+  any menu in menus {
+    any option in menu { option.name == name and option.is_available }
+  }
+}
+
 spec fn Option.is_sound(self, attribute_count: Int) -> Bool {
   if @is_available {
     @attributes.size == attribute_count and every x in @attributes { x.is_finite() }

@@ -128,7 +128,32 @@ pub fn Model.shares(self, menu: [Option]) -> List<F64> fails MenuError {
 // Returns the share of a population that's expected to choose each name, given each person's menu.
 // Names are in the order in which they first appear.
 pub fn Model.market_shares(self, menus: [List<Option>]) -> Map<Text, F64> fails MarketError {
+  claim (fails :no_menus) == menus.is_empty()
+  claim if succeeds { proportions.make_a_whole(result.values()) }
+  claim if succeeds {
+    every name: Text { result.has(name) == is_listed(name, menus) }
+  }
+
+  claim if succeeds {
+    every name, share in result { share == 0.0 or is_on_offer(name, menus) }
+  }
+
   if menus.is_empty() { fail :no_menus }
+
+  // Dividing by the number of menus would leave the long sums' rounding in the shares.
+  proportions.by_name(@head_counts(menus))
+}
+
+// Returns the number of people who are expected to choose each name.
+fn Model.head_counts(self, menus: [List<Option>]) -> Map<Text, F64> fails MarketError {
+  claim never fails :no_menus
+  claim if succeeds {
+    every name: Text { result.has(name) == is_listed(name, menus) }
+  }
+
+  claim if succeeds {
+    every name, count in result { count == 0.0 or is_on_offer(name, menus) }
+  }
 
   var totals = Map<Text, F64>()
   for index, menu in menus {
@@ -136,7 +161,7 @@ pub fn Model.market_shares(self, menus: [List<Option>]) -> Map<Text, F64> fails 
     for at, option in menu { totals.get_or_insert(option.name, 0.0) += shares[at] }
   }
 
-  Map.of_pairs(totals.map((name, total) => (name, total / F64(menus.size))))
+  totals
 }
 
 // Returns a model in which the options of this name have the given constant and nest, in place of

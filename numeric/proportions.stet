@@ -35,6 +35,23 @@ pub fn of(amounts: [F64]) -> List<F64> {
   shares
 }
 
+pub fn by_name(amounts: Map<Text, F64>) -> Map<Text, F64> {
+  claim result.keys() == amounts.keys() and make_a_whole(result.values())
+  claim every name: Text { result.has(name) == amounts.has(name) }
+  claim every name, share in result { share == 0.0 or amounts[name] > 0.0 }
+
+  shares = of(amounts.values())
+  var named = Map<Text, F64>()
+  names = amounts.keys()
+  for at, name in names {
+    invariant named.keys() == names[..at] and identical(named.values(), shares[..at])
+
+    named[name] = shares[at]
+  }
+
+  named
+}
+
 proof fn partial_sum_is_within(amounts: [F64], count: Int) {
   require 0 <= count <= amounts.size, every amount in amounts { amount >= 0.0 }
   claim 0.0 <= amounts[..count].sum() <= amounts.sum()
