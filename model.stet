@@ -102,6 +102,14 @@ pub fn Model.new(
   Model { weights, constants, nests, constant_of, nest_of }
 }
 
+spec fn Model.accepts(self, menu: [Option]) -> Bool {
+  (any option in menu { option.is_available }) and every option in menu {
+    if option.is_available {
+      option.is_sound(@weights.size) and @utility(option).is_finite()
+    }
+  }
+}
+
 // Returns the probability that each option is chosen, in the menu's order. An option whose name the
 // model doesn't know is in no nest, and is judged by its attributes alone.
 pub fn Model.shares(self, menu: [Option]) -> List<F64> fails MenuError {
@@ -111,6 +119,7 @@ pub fn Model.shares(self, menu: [Option]) -> List<F64> fails MenuError {
   }
 
   claim (fails :nothing_available) == every option in menu { not option.is_available }
+  claim succeeds == @accepts(menu)
   claim if succeeds { proportions.make_a_whole(result) }
 
   check_menu(menu, @weights.size)
@@ -129,6 +138,8 @@ pub fn Model.shares(self, menu: [Option]) -> List<F64> fails MenuError {
 // Names are in the order in which they first appear.
 pub fn Model.market_shares(self, menus: [List<Option>]) -> Map<Text, F64> fails MarketError {
   claim (fails :no_menus) == menus.is_empty()
+  claim (fails :bad_menu(_, _)) == any menu in menus { not @accepts(menu) }
+  claim if fails :bad_menu(index, _) { 0 <= index < menus.size and not @accepts(menus[index]) }
   claim if succeeds { proportions.make_a_whole(result.values()) }
   claim if succeeds {
     every name: Text { result.has(name) == is_listed(name, menus) }
@@ -147,6 +158,8 @@ pub fn Model.market_shares(self, menus: [List<Option>]) -> Map<Text, F64> fails 
 // Returns the number of people who are expected to choose each name.
 fn Model.head_counts(self, menus: [List<Option>]) -> Map<Text, F64> fails MarketError {
   claim never fails :no_menus
+  claim (fails :bad_menu(_, _)) == any menu in menus { not @accepts(menu) }
+  claim if fails :bad_menu(index, _) { 0 <= index < menus.size and not @accepts(menus[index]) }
   claim if succeeds {
     every name: Text { result.has(name) == is_listed(name, menus) }
   }
