@@ -122,16 +122,31 @@ pub fn Model.shares(self, menu: [Option]) -> List<F64> fails MenuError {
   claim succeeds == @accepts(menu)
   claim if succeeds { proportions.make_a_whole(result) }
 
+  // An unavailable option has no effect, since the others' shares follow from those alone.
+  spec available = menu.filter(option => option.is_available)
+  claim if succeeds {
+    is_dealt(
+      result,
+      menu,
+      logit.probabilities(available.map(option => @offer(option)), @dissimilarities()),
+    )
+  }
+
   check_menu(menu, @weights.size)
   var offers = List<logit.Offer>()
   for at, option in menu {
+    invariant identical(
+      offers,
+      menu[..at].filter(each => each.is_available).map(each => @offer(each)),
+    )
+
     if not option.is_available { continue }
-    utility = @utility(option)
-    if not utility.is_finite() { fail :utility_overflows(at) }
-    offers.push(logit.Offer { utility, nest: @nest_of.get(option.name) })
+    offer = @offer(option)
+    if not offer.utility.is_finite() { fail :utility_overflows(at) }
+    offers.push(offer)
   }
 
-  spread(logit.probabilities(offers, @nests.map(((_, value)) => value)), menu)
+  spread(logit.probabilities(offers, @dissimilarities()), menu)
 }
 
 // Returns the share of a population that's expected to choose each name, given each person's menu.
@@ -232,10 +247,25 @@ pub fn Model.constant(self, option: Str) -> F64 {
   @constant_of.get(option) else 0.0
 }
 
+fn Model.dissimilarities(self) -> List<F64> { @nests.map(((_, value)) => value) }
+
+fn Model.offer(self, option: Option) -> logit.Offer {
+  logit.Offer { utility: @utility(option), nest: @nest_of.get(option.name) }
+}
+
 fn Model.utility(self, option: Option) -> F64 {
   var total = @constant(option.name)
   for at, (_, weight) in @weights { total += weight * option.attributes[at] }
   total
+}
+
+// Whether the available options have these probabilities as their shares, in order.
+spec fn is_dealt(shares: [F64], menu: [Option], probabilities: [F64]) -> Bool {
+  every at, option in menu {
+    if option.is_available {
+      shares.get(at) == probabilities.get(menu[..at].count(each => each.is_available))
+    }
+  }
 }
 
 // Deals out the probabilities to the available options, and gives the others zero.
@@ -245,6 +275,7 @@ fn spread(probabilities: [F64], menu: [Option]) -> List<F64> {
 
   claim result.size == menu.size and proportions.make_a_whole(result)
   claim every at, share in result { menu[at].is_available or share == 0.0 }
+  claim is_dealt(result, menu, probabilities)
 
   var shares = List<F64>(), next = 0
   for at, option in menu {
