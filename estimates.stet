@@ -44,6 +44,14 @@ pub fn Model.trade_off(self, attribute: Str, currency: Str) -> F64 fails TradeOf
     }
   }
 
+  spec names = @weights.map(pair => pair.0)
+  claim (fails :unknown_attribute(_)) == not (names.has(attribute) and names.has(currency))
+  claim every top in @weights {
+    every bottom in @weights {
+      if top.0 == attribute and bottom.0 == currency { succeeds == (top.1 / bottom.1).is_finite() }
+    }
+  }
+
   ratio = @weights[@column(attribute)].1 / @weights[@column(currency)].1
   if not ratio.is_finite() { fail :weightless(currency) }
   ratio
@@ -52,6 +60,9 @@ pub fn Model.trade_off(self, attribute: Str, currency: Str) -> F64 fails TradeOf
 // Returns `Model.trade_off`, with its standard error by the delta method. That's only a fair guide
 // if the currency's weight is several of its own standard errors away from zero.
 pub fn Fit.trade_off(self, attribute: Str, currency: Str) -> Estimate fails TradeOffError {
+  claim succeeds == (@model.trade_off(attribute, currency) returns _)
+  claim if succeeds { result.value == @model.trade_off(attribute, currency) }
+
   value = @model.trade_off(attribute, currency)
   (top, bottom) = (@model.column(attribute), @model.column(currency))
 

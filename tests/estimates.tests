@@ -71,3 +71,30 @@ test "a trade-off is a ratio of weights" {
   expect model.trade_off(each("minutes", "color"), "color") fails :weightless("color")
   expect model.trade_off("minutes", "euros") fails :unknown_attribute("euros")
 }
+
+test "a fit's trade-off has the sign of its ratio, and an error that has none" {
+  (time_unit, money_unit) = (each(1.0, -60.0), each(1.0, -0.01))
+  records = survey.draw(1, 100)
+  plain = choices.fit(survey.design, records).trade_off("minutes", "dollars")
+  fit = choices.fit(survey.design, survey.revised(records, (option, _) => {
+    [option.attributes[0] / time_unit, option.attributes[1] / money_unit]
+  }))
+
+  rate = fit.trade_off("minutes", "dollars")
+  expect plain.value > 0.0
+  expect (rate.value / plain.value * money_unit / time_unit).is_near(1.0, 1e-9)
+  expect (error_of(rate) / error_of(plain) * (money_unit / time_unit).abs()).is_near(1.0, 1e-9)
+  expect fit.trade_off("hours", "dollars") fails :unknown_attribute("hours")
+}
+
+test "a trade-off's error takes a held weight as known" {
+  records = survey.draw(1, 100)
+  var design = Design { attributes: ["minutes", "dollars"], held: [(:weight("dollars"), -0.25)] }
+  fit = choices.fit(design, records)
+  expect error_of(fit.trade_off("minutes", "dollars"))
+    .is_near(4.0 * error_of(estimate(fit, :weight("minutes"))), 1e-15)
+
+  design.held.push((:weight("minutes"), 0.5))
+  expect choices.fit(design, records).trade_off("minutes", "dollars")
+    == Estimate { value: -2.0, standard_error: none }
+}
