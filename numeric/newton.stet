@@ -26,11 +26,35 @@ type Climber {
   point: List<F64>,
   here: Evaluation,
 }
+  claim @point.size == @sample.width + @sample.nest_count
+    and identical(@here, @sample.evaluate(@point))
+
+// Whether a climb has the likelihood of its own point, and is at a peak if it says so.
+pub spec fn Climb.is_true(self, sample: Sample, free: [Size]) -> Bool {
+  @point.size == sample.width + sample.nest_count
+    and identical(@here, sample.evaluate(@point))
+    and (@ending is not :peak or is_peak(sample, @point, free))
+}
 
 pub fn climb(sample: Sample, start: [F64], free: [Size]) -> Climb {
+  claim result.is_true(sample, free)
+
   var climber = Climber { sample, free, point: start, here: sample.evaluate(start) }
   ending = climber.run()
   Climb { ending, moving: climber.moving(), point: climber.point, here: climber.here }
+}
+
+// Says of any point what a climb asks of its last one. Only claims and tests need this.
+pub fn is_peak(sample: Sample, point: [F64], free: [Size]) -> Bool {
+  Climber { sample, free, point, here: sample.evaluate(point) }.is_at_peak()
+}
+
+// Whether the likelihood curves down every way, and another step would change next to nothing.
+fn Climber.is_at_peak(self) -> Bool {
+  @here.log_likelihood.is_finite()
+    and @here.information.select(@moving()).factor() is not none
+    and @newton_step() is some(step)
+    and @is_negligible(step, 1.0)
 }
 
 // Returns the free numbers, apart from any dissimilarity that's pressed against its limit of 1.
@@ -39,13 +63,14 @@ fn Climber.moving(self) -> List<Size> {
 }
 
 fn Climber.run(edit self) -> Ending {
+  claim if result is :peak { @is_at_peak() }
+
   for _ in 0..max_steps {
     step = @newton_step() else return :stuck
     if @is_negligible(step, 1.0) {
       @point = @moved(step, 1.0)
       @here = @sample.evaluate(@point)
-      is_curved = @here.information.select(@moving()).factor() is not none
-      return if is_curved and @here.log_likelihood.is_finite() { :peak } else { :stuck }
+      return if @is_at_peak() { :peak } else { :stuck }
     }
 
     if separation.along(@sample, step[..@sample.width]) is some(columns) {

@@ -23,6 +23,11 @@ pub type Obstacle =
 
 // Only the numbers whose indexes are in `free` move from where they start.
 pub fn maximize(sample: Sample, start: [F64], free: [Size]) -> Peak fails Obstacle {
+  claim if succeeds { newton.is_peak(sample, result.point, free) }
+  claim if succeeds {
+    identical(result.log_likelihood, sample.evaluate(result.point).log_likelihood)
+  }
+
   idle = free.filter(k => not sample.depends_on(k))
   if not idle.is_empty() { fail :no_effect(idle) }
 
@@ -61,6 +66,8 @@ pub fn Peak.standard_error(self, slopes: [F64]) -> F64? {
 // lot. So after the first climb, this starts again with each loosely known nest at the other end of
 // its range.
 fn climb_nests(sample: Sample, start: [F64], free: [Size]) -> Climb {
+  claim result.is_true(sample, free)
+
   weights = free.filter(k => k < sample.width)
   var best = newton.climb(sample, start, free)
   for nest in loose_nests(sample, best.point, free) {

@@ -135,3 +135,15 @@ test "numbers that would overflow are refused" {
     :weight("price"),
   ])
 }
+
+// The held weight makes each choice so sure that floats can't see what the constant does.
+test "a likelihood that's all but flat gives no number" {
+  records = survey.tally(priced([1.0, 2.0]), [1, 0]) + survey.tally(priced([2.0, 1.0]), [0, 1])
+  design = Design {
+    attributes: ["price"],
+    constants: ["1"],
+    held: [(:weight("price"), each(-1000.0, 1e308))],
+  }
+
+  expect choices.fit(design, records) fails FitError.not_converged
+}
