@@ -83,7 +83,10 @@ fn Fit.at(take peak: search.Peak, take units: List<F64>, design: Design) -> Fit 
   for k, parameter in design.parameters() {
     slopes = List.filled_by(units.size, at => if at == k { 1.0 } else { 0.0 })
     standard_error = peak.standard_error(slopes).map(error => error / units[k])
-    estimates[parameter] = Estimate { value: peak.point[k] / units[k], standard_error }
+
+    // A held value would be rounded on its way to the search's units and back.
+    value = design.held.first_where(pair => pair.0 == parameter)?.1 else (peak.point[k] / units[k])
+    estimates[parameter] = Estimate { value, standard_error }
   }
 
   model = design.model_at(estimates.map((_, found) => found.value))

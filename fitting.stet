@@ -98,10 +98,10 @@ fn estimate(design: Design, records: [Record]) -> Fit fails FitError | ModelErro
   free = List.filled_by(units.size, k => Size(k)).filter(k => not design.holds(parameters[k]))
   given = design.start()
   start = List.filled_by(units.size, k => given[k] * units[k])
-  check_range(
-    parameters,
-    k => k >= sample.width or (sample.is_in_range(k) and start[k] / units[k] == given[k]),
-  )
+  check_range(parameters, k => {
+    is_kept = (start[k] / units[k]).is_near(given[k], 1e-15 * given[k].abs())
+    k >= sample.width or (sample.is_in_range(k) and is_kept)
+  })
 
   peak = search.maximize(sample, start, free) catch obstacle { fail explain(obstacle, parameters) }
   check_range(parameters, k => (peak.point[k] / units[k]).is_finite())

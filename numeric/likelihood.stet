@@ -87,15 +87,16 @@ fn Sample.magnitudes(self, column: Size) -> List<F64> {
   found
 }
 
-// Divides a column by a power of two near its median magnitude, and returns that unit. This rounds
-// nothing, and lets the search treat all columns alike. A mean would be thrown off by one outlier.
+// Divides a column by its median magnitude, and returns that unit. So the search treats all columns
+// alike, and takes the same path in any of the caller's units. A mean would be thrown off by one
+// outlier.
 pub fn Sample.rescale(edit self, column: Size) -> F64 {
   var sizes = @magnitudes(column)
   if sizes.is_empty() { return 1.0 }
 
   middle = (sizes.size - 1) / 2
   sorted.select_nth(edit sizes, middle, (a, b) => a < b)
-  unit = 0.5.ldexp(sizes[middle].frexp().1)
+  unit = sizes[middle]
   for at in 0..@row_count { @values[at * @width + column] /= unit }
   unit
 }

@@ -1,4 +1,4 @@
-import choices { Design, FitError, ModelError, Option, Record, Rejection }
+import choices { Design, FitError, ModelError, Nest, Option, Record, Rejection }
 import ./survey
 import ./textbook
 
@@ -113,4 +113,28 @@ test "a small survey with two peaks gets the higher one" {
     design = Design { ..survey.design, held: [(:dissimilarity("transit"), value)] }
     expect choices.fit(design, records).log_likelihood < best
   }
+}
+
+test "units don't decide which of two peaks is found" {
+  unit = each(1.0, 3.0, -0.7, 1000.0)
+  records = [
+    ([0.0, 0.0, 1.0], 1),
+    ([1.0, 0.0, 2.0], 2),
+    ([0.0, 1.0, 0.0], 1),
+    ([0.0, 1.0, 0.0], 1),
+  ].map(((xs, chosen)) => {
+    Record {
+      options: List.filled_by(3, at => Option { name: "{at}", attributes: [xs[at] * unit] }),
+      chosen,
+    }
+  })
+
+  design = Design { attributes: ["x"], nests: [Nest { name: "pair", members: ["0", "1"] }] }
+  expect choices.fit(design, records).log_likelihood.is_near(-2.8156417269, 1e-9)
+}
+
+test "a held weight comes back exactly" {
+  value = -0.01 * F64(each(1..12))
+  design = Design { attributes: ["minutes", "dollars"], held: [(:weight("dollars"), value)] }
+  expect choices.fit(design, survey.draw(3, 20)).model.weights[1] == ("dollars", value)
 }

@@ -53,3 +53,25 @@ test "any floats give a failure or a sound fit" (drawn: List<Drawn<F64>>, is_nes
     if found.standard_error is some(error) { expect error > 0.0 }
   }
 }
+
+fn predicted(design: Design, records: [Record], menu: [Option]) -> List<F64>? {
+  fit = choices.fit(design, records) catch FitError(_) { return none }
+  fit.model.shares(menu)
+}
+
+test "units and order don't change what a tiny survey predicts" (
+  drawn: List<Drawn<Place>>,
+  first: Drawn<Place>,
+) {
+  design = Design { attributes: ["x", "y"], nests: [pair] }
+  records = ([first] + drawn).map(one => to_record(one, value => F64(value)))
+  converted = ([first] + drawn).map(one => {
+    record = to_record(one, value => 32.0 - 3.0 * F64(value))
+    Record { options: record.options.reversed(), chosen: 2 - record.chosen }
+  })
+
+  expected = predicted(design, records, records[0].options) else []
+  found = predicted(design, converted.reversed(), converted[0].options) else []
+  expect found.size == expected.size
+  for at, share in found.reversed() { expect share.is_near(expected[at], 1e-8) }
+}
