@@ -24,7 +24,13 @@ pub fn Design.parameters(self) -> List<Parameter> {
 
 fn Design.holds(self, parameter: Parameter) -> Bool { @held.any(pair => pair.0 == parameter) }
 
+spec fn Design.can_hold(self) -> Bool {
+  @held.all_distinct(pair => pair.0) and every pair in @held { @parameters().has(pair.0) }
+}
+
 fn Design.check(self) fails ModelError {
+  claim if succeeds { @can_hold() }
+
   check_values(@held)
   _ = @model_at(@start())
 }

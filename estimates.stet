@@ -30,6 +30,18 @@ pub type Fit {
   peak: search.Peak,
   units: List<F64>,
 }
+  // The model predicts with the numbers that are reported.
+  claim every (name, value) in @model.weights { @estimates.get(:weight(name))?.value == value }
+  claim every (name, value) in @model.constants { @estimates.get(:constant(name))?.value == value }
+  claim every (nest, value) in @model.nests {
+    @estimates.get(:dissimilarity(nest.name))?.value == value
+  }
+
+spec fn Fit.keeps(self, held: [(Parameter, F64)]) -> Bool {
+  every (parameter, value) in held {
+    @estimates.get(parameter) is some(found) and identical(found.value, value)
+  }
+}
 
 // Returns how many units of `currency` matter as much as one unit of `attribute`. So
 // `trade_off("minutes", "dollars")` is the dollars that people would pay to save a minute. It's
@@ -79,16 +91,27 @@ fn Model.column(self, attribute: Str) -> Size fails TradeOffError {
 }
 
 fn Fit.at(take peak: search.Peak, take units: List<F64>, design: Design) -> Fit fails ModelError {
+  claim if succeeds and design.can_hold() { result.keeps(design.held) }
+
+  parameters = design.parameters()
+  values = List.filled_by(parameters.size, k => {
+    // A held value would be rounded on its way to the search's units and back.
+    design.held.first_where(pair => pair.0 == parameters[k])?.1 else (peak.point[k] / units[k])
+  })
+
+  model = design.model_at(values)
+  prove parameters.all_distinct(parameter => parameter)
+
   var estimates = Map<Parameter, Estimate>()
-  for k, parameter in design.parameters() {
+  for k, parameter in parameters {
+    invariant every done in 0..k {
+      estimates.get(parameters[done]) is some(found) and identical(found.value, values[done])
+    }
+
     slopes = List.filled_by(units.size, at => if at == k { 1.0 } else { 0.0 })
     standard_error = peak.standard_error(slopes).map(error => error / units[k])
-
-    // A held value would be rounded on its way to the search's units and back.
-    value = design.held.first_where(pair => pair.0 == parameter)?.1 else (peak.point[k] / units[k])
-    estimates[parameter] = Estimate { value, standard_error }
+    estimates[parameter] = Estimate { value: values[k], standard_error }
   }
 
-  model = design.model_at(estimates.map((_, found) => found.value))
   Fit { model, estimates, log_likelihood: peak.log_likelihood, peak, units }
 }

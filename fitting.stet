@@ -76,6 +76,9 @@ pub fn fit(design: Design, records: [Record]) -> Fit fails FitError | ModelError
     }
   }
 
+  claim (fails FitError.no_records) == records.is_empty()
+  claim if succeeds { result.keeps(design.held) }
+
   rejected = rejections(records, design.attributes.size)
   if not rejected.is_empty() { fail FitError.rejected(rejected) }
   if records.is_empty() { fail FitError.no_records }
@@ -91,6 +94,8 @@ pub fn fit(design: Design, records: [Record]) -> Fit fails FitError | ModelError
 }
 
 fn estimate(design: Design, records: [Record]) -> Fit fails FitError | ModelError {
+  claim if succeeds and design.can_hold() { result.keeps(design.held) }
+
   var sample = design.sample(records)
   units = List.filled_by(sample.width, column => sample.rescale(column))
     + List.filled(sample.nest_count, 1.0)
