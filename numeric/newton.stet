@@ -91,7 +91,12 @@ fn Climber.run(edit self) -> Ending {
 // If the best member of a nest always beats the others, the likelihood levels off long before the
 // dissimilarity gets small. So on level ground, this looks at whether a tiny one is just as good.
 fn Climber.has_collapsed(self, k: Size, is_level: Bool) -> Bool {
-  if @point[k] < least_dissimilarity { return true }
+  if @point[k] < least_dissimilarity {
+    // A step may overshoot a peak that's just above the limit, and then the next one leads back.
+    comes_back = @newton_step() is some(step) and @point[k] + step[k] >= least_dissimilarity
+    return not comes_back
+  }
+
   if not is_level { return false }
 
   var point = @point

@@ -30,3 +30,10 @@ test "a small column that's the difference of two large ones is dependent" {
   matrix = gram([[large, large, 0.0], [0.7, 0.6, 0.1]])
   expect matrix.dependent([0, 1, 2]) == [0, 1, 2]
 }
+
+test "a column that's no part of a combination isn't named, in any units" {
+  (unit, other) = (each(1e-9, 1.0, 1e9), each(1e-9, 1.0, 1e9))
+  rows = [(0.3, 0.7), (1.1, -0.2), (0.9, 1.3)]
+  matrix = gram(rows.map(((x, y)) => copy [x * unit, y * other, x * other / 3.0][..]))
+  expect matrix.dependent([0, 1, 2]) == [0, 2]
+}
