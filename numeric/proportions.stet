@@ -75,3 +75,6 @@ pub proof fn allowance_grows(fewer: Int, more: Int) {
   require 0 <= fewer <= more <= 1 << 48
   claim F64(fewer) * rounding <= F64(more) * rounding by { cases fewer == more }
 }
+
+// The claims above would still be proved if their allowance were widened, but this wouldn't.
+pub proof fn allowance_is_tight() { claim rounding <= 9e-16 }

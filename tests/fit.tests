@@ -138,3 +138,33 @@ test "a held weight comes back exactly" {
   design = Design { attributes: ["minutes", "dollars"], held: [(:weight("dollars"), value)] }
   expect choices.fit(design, survey.draw(3, 20)).model.weights[1] == ("dollars", value)
 }
+
+test "a record with one available option changes nothing" {
+  records = survey.draw(2, 150)
+  options: List<Option> = [
+    Option { name: "taxi", is_available: false },
+    Option { name: "car", attributes: [5.0, 1e200] },
+  ]
+  fit = choices.fit(survey.design, [Record { options, chosen: 1 }] + records)
+  expected = choices.fit(survey.design, records)
+  expect fit.log_likelihood.is_near(expected.log_likelihood, 1e-10)
+  for parameter, found in fit.estimates {
+    expect found.value.is_near(expected.estimates[parameter].value, 1e-10)
+  }
+}
+
+test "options of one name share a constant and a nest" {
+  records = survey.tally(["car", "bus"].map(name => Option { name }), [1, 2])
+    + survey.tally(["bus", "car", "bus"].map(name => Option { name }), [2, 1, 1])
+  design = Design {
+    attributes: [],
+    constants: ["bus"],
+    nests: [Nest { name: "buses", members: ["bus"] }],
+  }
+
+  model = choices.fit(design, records).model
+
+  // A second bus multiplies the odds by 2^L, here from 2 to 3.
+  expect model.constant("bus").is_near(2.0.ln(), 1e-10)
+  expect model.nests[0].1.is_near(1.5.log2(), 1e-10)
+}

@@ -1,6 +1,6 @@
 // Records that don't settle the parameters that they're asked for.
 
-import choices { Design, FitError, Nest, Option, Record }
+import choices { Design, FitError, ModelError, Nest, Option, Record }
 import ./survey
 
 // Income differs between menus, and wifi only between available and unavailable options.
@@ -16,6 +16,24 @@ fn with_income_and_wifi() -> (Design, List<Record>) {
 test "each attribute that never differs within a menu is named" {
   (design, records) = with_income_and_wifi()
   expect choices.fit(design, records) fails FitError.never_differs(["income", "wifi"])
+}
+
+test "failures come in order: records, attributes, the design, and then the rest" {
+  (base, records) = with_income_and_wifi()
+  var design = Design {
+    ..base,
+    constants: ["car", "car"],
+    nests: [Nest { name: "road", members: ["txai"] }],
+  }
+
+  expect choices.fit(design, records + [Record { options: [], chosen: 0 }]) fails FitError.rejected(
+    _
+  )
+  expect choices.fit(design, records) fails FitError.never_differs(_)
+  design.held = [(:weight("income"), 0.0), (:weight("wifi"), 0.0)]
+  expect choices.fit(design, records) fails ModelError.repeated(:constant("car"))
+  design.constants = []
+  expect choices.fit(design, records) fails FitError.never_listed(["txai"])
 }
 
 test "nothing differs in menus of one option" {

@@ -78,6 +78,15 @@ test "a slight contradiction is enough to bound two weights" {
   expect choices.fit(design, records + duel([1.0, 1.0001], 1, 0)) succeeds
 }
 
+fn with_outlier(size: F64) -> List<Record> { duel([1.5], 3, 1) + duel([size], 1, 0) }
+
+test "a difference is too extreme from 1e100 times the median" {
+  design = Design { attributes: ["x"] }
+  expect choices.fit(design, with_outlier(1.4e100)).model.weights[0].1
+    .is_near(3.0.ln() / 1.5, 1e-10)
+  expect choices.fit(design, with_outlier(1.6e100)) fails FitError.too_extreme([:weight("x")])
+}
+
 test "a held weight is refused just if its utilities would overflow or lose digits" {
   (x, weight, is_allowed) = each(
     (3e-200, 0.1e200, true),
