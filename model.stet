@@ -220,11 +220,9 @@ pub fn Model.with_option(self, name: Str, constant: F64, nest: Str?) -> Model fa
   }
 
   var constants = @constants.filter(((option, _)) => option != name)
-  prove are_sound_numbers(constants)
   constants.push((name, constant))
   prove are_sound_numbers(constants) == constant.is_finite()
   nests = @nests.map(entry => (entry.0.with_membership(name, nest == entry.0.name), entry.1))
-  prove are_sound_nests(nests)
   Model.new(@weights, constants, nests)
 }
 

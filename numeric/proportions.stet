@@ -73,7 +73,7 @@ proof fn error_grows_slowly(done: F64, amount: F64, total: F64, shared: F64, cou
 
 pub proof fn allowance_grows(fewer: Int, more: Int) {
   require 0 <= fewer <= more <= 1 << 48
-  claim F64(fewer) * rounding <= F64(more) * rounding by { cases fewer == more }
+  claim F64(fewer) * rounding <= F64(more) * rounding
 }
 
 // The claims above would still be proved if their allowance were widened, but this wouldn't.
