@@ -165,3 +165,29 @@ test "a likelihood that's all but flat gives no number" {
 
   expect choices.fit(design, records) fails FitError.not_converged
 }
+
+fn fares(train: F64, car: F64) -> List<Option> {
+  [("bus", 3.3), ("train", train), ("car", car)].map(((name, x)) => Option {
+    name,
+    attributes: [x],
+  })
+}
+
+fn commuters(train: F64) -> List<Record> {
+  survey.tally(fares(train, 5.0), [4, 3, 3])
+    + survey.tally(fares(train, 8.0), [5, 4, 1])
+    + survey.tally(fares(train, 8.0)[..2], [5, 4])
+}
+
+test "two fares that differ by rounding don't confound the constants" {
+  design = Design { attributes: ["fare"], constants: ["bus", "train"] }
+  expected = survey.point_of(choices.fit(design, commuters(3.3)).model)
+  point = survey.point_of(choices.fit(design, commuters(1.1 + 2.2)).model)
+  for k, value in point { expect value.is_near(expected[k], 1e-9) }
+}
+
+test "a difference whose square is almost zero doesn't confound a weight" {
+  records = survey.tally(priced([1.0, 0.0]), [3, 1]) + survey.tally(priced([1e-157, 0.0]), [1, 0])
+  model = choices.fit(Design { attributes: ["price"] }, records).model
+  expect model.weights[0].1.is_near(3.0.ln(), 1e-10)
+}
