@@ -1,6 +1,5 @@
 // Finds the peak of a sample's likelihood, or the reason why it has none.
 
-import math
 import ./likelihood { Sample }
 import ./newton { Climb, Ending }
 import ./symmetric { Sum, Symmetric }
@@ -32,14 +31,14 @@ pub fn maximize(sample: Sample, start: [F64], free: [Size]) -> Peak fails Obstac
   if not idle.is_empty() { fail :no_effect(idle) }
 
   weights = free.filter(k => k < sample.width)
-  check_independent(directions(sample, weights), weights)
+  check_distinct(confounded_columns(sample, weights))
 
   // While the dissimilarities stand still the likelihood is concave, so any start will do.
   var best = newton.climb(sample, start, weights)
   check_peak(best.ending)
 
   if free.size > weights.size {
-    check_independent(sample.evaluate(best.point, :expected).information, free)
+    check_distinct(sample.evaluate(best.point, :expected).information.dependent(free))
     best = climb_nests(sample, best.point, free)
     check_peak(best.ending)
   }
@@ -102,19 +101,32 @@ fn check_peak(ending: Ending) fails Obstacle {
   }
 }
 
-fn check_independent(matrix: Symmetric, indexes: [Size]) fails Obstacle {
-  dependent = matrix.dependent(indexes)
-  if not dependent.is_empty() { fail :confounded(dependent) }
+fn check_distinct(confounded: [Size]) fails Obstacle {
+  if not confounded.is_empty() { fail :confounded(confounded) }
 }
 
-// Sums the outer products of the rows, in these columns. Each row is scaled to a length of 1, or a
-// single huge one would make its columns look proportional.
-fn directions(sample: Sample, columns: [Size]) -> Symmetric {
+// Scaling a row doesn't change which columns are dependent, but it changes what rounding hides. As
+// the rows are, one that's huge in two columns makes them look proportional. Scaled to one size, a
+// row that's huge in one column loses its others, and that's every real difference if most are
+// near-ties. So columns are confounded only if they look so both ways.
+fn confounded_columns(sample: Sample, columns: [Size]) -> List<Size> {
+  suspects = products(sample, columns, row => row.sum(value => value.abs())).dependent(columns)
+  if suspects.is_empty() { return [] }
+
+  is_confirmed = products(sample, columns, _ => 1.0).dependent(columns).any(k => suspects.has(k))
+  if is_confirmed { suspects } else { [] }
+}
+
+// Sums the outer products of the rows in these columns, with each row divided by its `size`.
+fn products(sample: Sample, columns: [Size], size: fn([F64]) -> F64) -> Symmetric {
   var sum = Sum.new(sample.width), row = List.filled(sample.width, 0.0)
   for at in 0..sample.row_count {
     for k in columns { row[k] = sample.row(at)[k] }
-    square = math.dot(row, row)
-    if square > 0.0 { sum.add_outer(row, 1.0 / square) }
+    divisor = size(row)
+    if divisor == 0.0 { continue }
+
+    for edit value in row { value /= divisor }
+    sum.add_outer(row, 1.0)
   }
 
   sum.total()
