@@ -36,6 +36,13 @@ test "a peak that's easy to miss is found, and no point of a grid is likelier" {
   }
 }
 
+// The lower peak is at a dissimilarity of 1, with a weight of 0.30.
+test "many people who saw the same few menus get the higher of two peaks" {
+  menus = to_records([([6, 9, 1], 1), ([8, 6, 4], 0), ([2, 2, 6], 1)])
+  model = choices.fit(nested, menus.flat_map(record => List.filled(300, record))).model
+  expect model.weights[0].1.is_near(0.2042, 1e-4) and model.nests[0].1.is_near(0.0831, 1e-4)
+}
+
 test "a slope that flattens toward zero isn't taken for a peak" {
   records = to_records([([9, 4, 1], 0), ([4, 2, 8], 0), ([7, 6, 7], 0)])
   expect choices.fit(nested, records) fails FitError.collapsed([:dissimilarity("pair")])
