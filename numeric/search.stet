@@ -61,15 +61,15 @@ pub fn Peak.standard_error(self, slopes: [F64]) -> F64? {
   variance.sqrt()
 }
 
-// With few records, a nest can have one peak where it matters little and another where it matters a
-// lot. So after the first climb, this starts again with each loosely known nest at the other end of
-// its range.
+// A nest can have one peak where it matters little and another where it matters a lot. So after the
+// first climb, this starts again with each nest at the other end of its range. A small standard
+// error is no reason to skip one, since it says how sharp a peak is, and not that it's the highest.
 fn climb_nests(sample: Sample, start: [F64], free: [Size]) -> Climb {
   claim result.is_true(sample, free)
 
   weights = free.filter(k => k < sample.width)
   var best = newton.climb(sample, start, free)
-  for nest in loose_nests(sample, best.point, free) {
+  for nest in free.filter(k => k >= sample.width) {
     var point = copy best.point
     point[nest] = if point[nest] > 0.02 { point[nest] / 20.0 } else { 1.0 }
     other = newton.climb(sample, newton.climb(sample, point, weights).point, free)
@@ -77,19 +77,6 @@ fn climb_nests(sample: Sample, start: [F64], free: [Size]) -> Climb {
   }
 
   best
-}
-
-// Returns the dissimilarities whose standard error is over a tenth of their value. Trying the
-// others again would make a large fit many times slower.
-fn loose_nests(sample: Sample, point: [F64], free: [Size]) -> List<Size> {
-  covariance = sample.evaluate(point, :expected).information.select(free).factor()?.inverse()
-  var loose = List<Size>()
-  for at, k in free {
-    is_firm = covariance is some(known) and known.at(at, at).sqrt() <= point[k] / 10.0
-    if k >= sample.width and not is_firm { loose.push(k) }
-  }
-
-  loose
 }
 
 fn check_peak(ending: Ending) fails Obstacle {
