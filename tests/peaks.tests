@@ -30,3 +30,29 @@ test "asking more people the same questions, with the same answers, finds the sa
   found = mean_log_likelihood(records.flat_map(record => List.filled(200, record))) else 0.0
   expect found.is_near(expected, 1e-9)
 }
+
+const wider = Design { ..design, attributes: ["x", "y"], constants: ["0"] }
+
+fn to_record(values: [(Int, Int)], chosen: Int) -> Record {
+  options = List.filled_by(values.size, at => {
+    Option { name: "{at}", attributes: [F64(values[at].0), F64(values[at].1)] }
+  })
+
+  Record { options, chosen }
+}
+
+// There's a peak of -6.62 at a dissimilarity of 0.54, but 0.001 gives -5.92, and less gives more.
+test "a peak isn't the answer if the likelihood is higher toward a collapse" {
+  records = [
+    to_record([(1, 2), (2, 1), (5, 2)], 2),
+    to_record([(2, 5), (4, 7), (3, 3)], 1),
+    to_record([(3, 1), (9, 0), (2, 7)], 2),
+    to_record([(1, 9), (9, 9), (6, 6)], 0),
+    to_record([(1, 3), (2, 5), (6, 9)], 0),
+    to_record([(3, 3), (4, 5), (9, 6)], 0),
+    to_record([(8, 9), (3, 7), (4, 1)], 2),
+    to_record([(6, 1), (3, 4), (9, 9)], 1),
+  ]
+
+  expect choices.fit(wider, records) fails FitError.collapsed([:dissimilarity("pair")])
+}
