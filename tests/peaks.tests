@@ -56,3 +56,20 @@ test "a peak isn't the answer if the likelihood is higher toward a collapse" {
 
   expect choices.fit(wider, records) fails FitError.collapsed([:dissimilarity("pair")])
 }
+
+// The seeds are fixed, since no search of this kind finds the highest peak of every survey.
+test "no dissimilarity that could be held is likelier than the fitted one" {
+  set_time_limit(120s)
+
+  seed = each(0..3000)
+  var rng = random.new(seed)
+  records = List.filled_by(6, _ => {
+    to_record(List.filled_by(3, _ => (rng.below(10), rng.below(10))), rng.below(3))
+  })
+
+  best = choices.fit(wider, records).log_likelihood catch FitError(_) { return }
+  for value in [1.0, 0.3, 0.1, 0.01, 0.001, 0.0001] {
+    holding = Design { ..wider, held: [(:dissimilarity("pair"), value)] }
+    expect choices.fit(holding, records).log_likelihood <= best + 1e-6
+  }
+}
