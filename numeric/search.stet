@@ -67,16 +67,29 @@ pub fn Peak.standard_error(self, slopes: [F64]) -> F64? {
 fn climb_nests(sample: Sample, start: [F64], free: [Size]) -> Climb {
   claim result.is_true(sample, free)
 
-  weights = free.filter(k => k < sample.width)
   var best = newton.climb(sample, start, free)
   for nest in free.filter(k => k >= sample.width) {
     var point = copy best.point
     point[nest] = if point[nest] > 0.02 { point[nest] / 20.0 } else { 1.0 }
-    other = newton.climb(sample, newton.climb(sample, point, weights).point, free)
-    if other.here.log_likelihood > best.here.log_likelihood + 1e-6 { best = other }
+    best = higher(best, restart(sample, point, free))
   }
 
-  best
+  // The likelihood can also dip on the way to zero, and then rise above any peak.
+  var near_zero = copy start
+  for k in free { near_zero[k] /= 1000.0 }
+  higher(best, restart(sample, near_zero, free))
+}
+
+// Fits the weights to a point's dissimilarities before letting those move.
+fn restart(sample: Sample, point: [F64], free: [Size]) -> Climb {
+  claim result.is_true(sample, free)
+
+  weights = free.filter(k => k < sample.width)
+  newton.climb(sample, newton.climb(sample, point, weights).point, free)
+}
+
+fn higher(take best: Climb, take other: Climb) -> Climb {
+  if other.here.log_likelihood > best.here.log_likelihood + 1e-6 { other } else { best }
 }
 
 fn check_peak(ending: Ending) fails Obstacle {
