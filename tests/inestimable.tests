@@ -191,3 +191,9 @@ test "a difference whose square is almost zero doesn't confound a weight" {
   model = choices.fit(Design { attributes: ["price"] }, records).model
   expect model.weights[0].1.is_near(3.0.ln(), 1e-10)
 }
+
+test "the constant of a very dear option that nobody chose is named as unbounded" {
+  design = Design { attributes: ["price"], constants: ["2"], held: [(:weight("price"), -1.0)] }
+  records = survey.tally(priced([1.0, 2.0, 9999.0]), [3, 1, 0])
+  expect choices.fit(design, records) fails FitError.unbounded([:constant("2")])
+}
