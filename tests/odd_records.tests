@@ -75,3 +75,25 @@ test "units and order don't change what a tiny survey predicts" (
   expect found.size == expected.size
   for at, share in found.reversed() { expect share.is_near(expected[at], 1e-8) }
 }
+
+// Attributes run from 0 to 255 cubed, so many a probability rounds to zero.
+test "an option that nobody chose is unbounded at any prices" (
+  drawn: List<Drawn<u8>>,
+  first: Drawn<u8>,
+  is_held: Bool,
+) {
+  shunned = Option { name: "shunned", attributes: [1e4, 0.0] }
+  records = ([first] + drawn).map(one => {
+    record = to_record(one, value => F64(value).powi(3))
+    Record { ..record, options: record.options + [shunned] }
+  })
+
+  var design = Design { attributes: ["x", "y"], constants: ["shunned"] }
+  if is_held { design.held = [(:weight("x"), -1.0)] }
+  _ = choices.fit(design, records) catch FitError(reason) {
+    expect reason is :never_differs(_) | :confounded(_) | :unbounded(_)
+    return
+  }
+
+  panic("a constant that has no bound was fitted")
+}
