@@ -2,6 +2,7 @@
 
 import ./likelihood { Sample }
 import ./newton { Climb, Ending }
+import ./separation
 import ./symmetric { Sum, Symmetric }
 
 pub type Peak {
@@ -35,6 +36,11 @@ pub fn maximize(sample: Sample, start: [F64], free: [Size]) -> Peak fails Obstac
 
   // While the dissimilarities stand still the likelihood is concave, so any start will do.
   var best = newton.climb(sample, start, weights)
+  if best.ending is :stuck {
+    one_sided = weights.filter(k => separation.is_one_sided(sample, k))
+    if not one_sided.is_empty() { fail :unbounded(one_sided) }
+  }
+
   check_peak(best.ending)
 
   if free.size > weights.size {

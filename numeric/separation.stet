@@ -26,3 +26,12 @@ pub fn along(sample: Sample, step: [F64]) -> List<Size>? {
 
   if widens_a_lead { columns } else { none }
 }
+
+// Whether a column's weight could grow forever by itself, as can the constant of an option that
+// nobody chose. This needs no step, so it works where probabilities have rounded to zero.
+pub fn is_one_sided(sample: Sample, column: Size) -> Bool {
+  [1.0, -1.0].any(sign => {
+    along(sample, List.filled_by(sample.width, k => if k == column { sign } else { 0.0 }))
+      is not none
+  })
+}
