@@ -11,7 +11,7 @@
 3. If an attribute never differs within any menu, I'm told that it can't be estimated.
 4. Predicted shares are between zero and one, and sum to one within rounding.
 5. The weights that I get are at a peak of the likelihood of my records. If the records don't settle them, I get a failure and not a number.
-6. Adding an option never raises the share of another.
+6. Adding an option never raises the share of another, but for rounding.
 7. The units of my attributes, and the order of my records and options, don't change what's predicted.
 
 ## Other rules
