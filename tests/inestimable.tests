@@ -197,3 +197,9 @@ test "the constant of a very dear option that nobody chose is named as unbounded
   records = survey.tally(priced([1.0, 2.0, 9999.0]), [3, 1, 0])
   expect choices.fit(design, records) fails FitError.unbounded([:constant("2")])
 }
+
+test "a constant with no bound gets no number, however far behind the chosen option is" {
+  design = Design { attributes: ["price"], constants: ["2"], held: [(:weight("price"), -1.0)] }
+  records = survey.tally(priced([9_999_999.0, 1.0, 2.0]), [1, 0, 0])
+  expect choices.fit(design, records) fails FitError.unbounded([:constant("2")])
+}
