@@ -109,3 +109,22 @@ test "a held weight is refused just if its utilities would overflow or lose digi
     expect choices.fit(design, duel([x], 0, 1)) fails FitError.too_extreme([:weight("x")])
   }
 }
+
+type Digits = Int where 2 <= it <= 8
+
+// Each record of the first kind adds the constant c to the log-likelihood, and each of the second
+// takes ln(1 + exp(c)) from it, whatever the price.
+test "a constant is at its peak however far behind the chosen options are" (
+  digits: Digits,
+  wins: u8,
+  losses: u8,
+) {
+  (ups, downs) = (1 + Int(wins), 1 + Int(losses))
+  price = 10.0.powi(digits)
+  records = survey.tally(menu([price, 0.0]), [ups, 0])
+    + survey.tally(menu([0.0, 0.0, price]), [0, 0, ups + downs])
+  design = Design { attributes: ["x"], constants: ["0"], held: [(:weight("x"), -1.0)] }
+  expect choices.fit(design, records).model
+    .constant("0")
+    .is_near((F64(ups) / F64(downs)).ln(), 1e-6)
+}
