@@ -128,3 +128,13 @@ test "a constant is at its peak however far behind the chosen options are" (
     .constant("0")
     .is_near((F64(ups) / F64(downs)).ln(), 1e-6)
 }
+
+fn all_held(dissimilarity: F64) -> Design {
+  Design { ..nested, held: [(:weight("x"), 1.0), (:dissimilarity("pair"), dissimilarity)] }
+}
+
+test "a held dissimilarity is refused if it's small enough to lose digits" {
+  records = survey.tally(menu([0.0, 0.0, 0.0]), [1, 0, 0])
+  expect choices.fit(all_held(3e-308), records).log_likelihood.is_near(0.25.ln(), 1e-12)
+  expect choices.fit(all_held(5e-324), records) fails FitError.too_extreme([:dissimilarity("pair")])
+}
