@@ -138,3 +138,14 @@ test "a held dissimilarity is refused if it's small enough to lose digits" {
   expect choices.fit(all_held(3e-308), records).log_likelihood.is_near(0.25.ln(), 1e-12)
   expect choices.fit(all_held(5e-324), records) fails FitError.too_extreme([:dissimilarity("pair")])
 }
+
+test "at any held dissimilarity, the log-likelihood is that of the predicted share" {
+  dissimilarity = 1.0.ldexp(-each(0..=1074))
+  records = survey.tally(menu([0.0, 0.0, 1.0]), [1, 0, 0])
+  fit = choices.fit(all_held(dissimilarity), records) catch FitError(:too_extreme(_)) {
+    expect dissimilarity < 3e-308
+    return
+  }
+
+  expect fit.log_likelihood.is_near(fit.model.shares(records[0].options)[0].ln(), 1e-12)
+}
