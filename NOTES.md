@@ -24,5 +24,5 @@
 - A dissimilarity that the records would push above 1 is returned as 1. Like a held parameter, it has no standard error.
 - A dissimilarity that falls below 0.0001 counts as collapsed.
 - Attributes count as confounded if they're proportional, or add up, to about five digits.
-- An attribute is too extreme if one of its differences is 1e100 times the median one. A held weight is too, if its product with that median overflows or is small enough to lose digits.
+- An attribute is too extreme if one of its differences is 1e100 times the median one. A held weight is too, if its product with that median overflows or is small enough to lose digits, and so is a held dissimilarity below about 2e-308.
 - Standard errors take the records as independent, so they're too small if one person made several of the choices.

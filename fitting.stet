@@ -104,8 +104,9 @@ fn estimate(design: Design, records: [Record]) -> Fit fails FitError | ModelErro
   given = design.start()
   start = List.filled_by(units.size, k => given[k] * units[k])
   check_range(parameters, k => {
-    is_kept = (start[k] / units[k]).is_near(given[k], 1e-15 * given[k].abs())
-    k >= sample.width or (sample.is_in_range(k) and is_kept)
+    if k >= sample.width { return given[k] >= F64.smallest_normal() }
+
+    sample.is_in_range(k) and (start[k] / units[k]).is_near(given[k], 1e-15 * given[k].abs())
   })
 
   peak = search.maximize(sample, start, free) catch obstacle { fail explain(obstacle, parameters) }
