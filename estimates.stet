@@ -37,6 +37,13 @@ pub type Fit {
     @estimates.get(:dissimilarity(nest.name))?.value == value
   }
 
+// Whether a model has just the design's attributes, constants and nests, in the design's order.
+spec fn Model.follows(self, design: Design) -> Bool {
+  @weights.map(pair => pair.0) == design.attributes
+    and @constants.map(pair => pair.0) == design.constants
+    and @nests.map(pair => pair.0) == design.nests
+}
+
 spec fn Fit.keeps(self, held: [(Parameter, F64)]) -> Bool {
   every (parameter, value) in held {
     @estimates.get(parameter) is some(found) and identical(found.value, value)
@@ -92,6 +99,7 @@ fn Model.column(self, attribute: Str) -> Size fails TradeOffError {
 
 fn Fit.at(take peak: search.Peak, take units: List<F64>, design: Design) -> Fit fails ModelError {
   claim if succeeds and design.can_hold() { result.keeps(design.held) }
+  claim if succeeds { result.model.follows(design) }
 
   parameters = design.parameters()
   values = List.filled_by(parameters.size, k => {

@@ -78,6 +78,7 @@ pub fn fit(design: Design, records: [Record]) -> Fit fails FitError | ModelError
 
   claim (fails FitError.no_records) == records.is_empty()
   claim if succeeds { result.keeps(design.held) }
+  claim if succeeds { result.model.follows(design) }
 
   rejected = rejections(records, design.attributes.size)
   if not rejected.is_empty() { fail FitError.rejected(rejected) }
@@ -95,6 +96,7 @@ pub fn fit(design: Design, records: [Record]) -> Fit fails FitError | ModelError
 
 fn estimate(design: Design, records: [Record]) -> Fit fails FitError | ModelError {
   claim if succeeds and design.can_hold() { result.keeps(design.held) }
+  claim if succeeds { result.model.follows(design) }
 
   var sample = design.sample(records)
   units = List.filled_by(sample.width, column => sample.rescale(column))
