@@ -110,6 +110,15 @@ spec fn Model.accepts(self, menu: [Option]) -> Bool {
   }
 }
 
+spec fn Model.finds_fault(self, menu: [Option], fault: MenuError) -> Bool {
+  match fault {
+    :nothing_available => every option in menu { not option.is_available }
+    :bad_attributes(at) => 0 <= at < menu.size and not menu[at].is_sound(@weights.size)
+    :utility_overflows(at) =>
+      0 <= at < menu.size and menu[at].is_available and not @utility(menu[at]).is_finite()
+  }
+}
+
 // Returns the probability that each option is chosen, in the menu's order. An option whose name the
 // model doesn't know is in no nest, and is judged by its attributes alone.
 pub fn Model.shares(self, menu: [Option]) -> List<F64> fails MenuError {
@@ -120,6 +129,7 @@ pub fn Model.shares(self, menu: [Option]) -> List<F64> fails MenuError {
 
   claim (fails :nothing_available) == every option in menu { not option.is_available }
   claim succeeds == @accepts(menu)
+  claim if fails fault { @finds_fault(menu, fault) }
   claim if succeeds { proportions.make_a_whole(result) }
 
   // An unavailable option has no effect, since the others' shares follow from those alone.
@@ -154,7 +164,10 @@ pub fn Model.shares(self, menu: [Option]) -> List<F64> fails MenuError {
 pub fn Model.market_shares(self, menus: [List<Option>]) -> Map<Text, F64> fails MarketError {
   claim (fails :no_menus) == menus.is_empty()
   claim (fails :bad_menu(_, _)) == any menu in menus { not @accepts(menu) }
-  claim if fails :bad_menu(index, _) { 0 <= index < menus.size and not @accepts(menus[index]) }
+  claim if fails :bad_menu(index, fault) {
+    0 <= index < menus.size and not @accepts(menus[index]) and @finds_fault(menus[index], fault)
+  }
+
   claim if succeeds { proportions.make_a_whole(result.values()) }
   claim if succeeds {
     every name: Text { result.has(name) == is_listed(name, menus) }
@@ -174,7 +187,10 @@ pub fn Model.market_shares(self, menus: [List<Option>]) -> Map<Text, F64> fails 
 fn Model.head_counts(self, menus: [List<Option>]) -> Map<Text, F64> fails MarketError {
   claim never fails :no_menus
   claim (fails :bad_menu(_, _)) == any menu in menus { not @accepts(menu) }
-  claim if fails :bad_menu(index, _) { 0 <= index < menus.size and not @accepts(menus[index]) }
+  claim if fails :bad_menu(index, fault) {
+    0 <= index < menus.size and not @accepts(menus[index]) and @finds_fault(menus[index], fault)
+  }
+
   claim if succeeds {
     every name: Text { result.has(name) == is_listed(name, menus) }
   }
