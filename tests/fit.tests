@@ -168,3 +168,19 @@ test "options of one name share a constant and a nest" {
   expect model.constant("bus").is_near(2.0.ln(), 1e-10)
   expect model.nests[0].1.is_near(1.5.log2(), 1e-10)
 }
+
+test "a constant goes to just the options of its name" {
+  records = survey.tally(["bus", "bus 2", "Bus"].map(name => Option { name }), [6, 1, 3])
+  model = choices.fit(Design { attributes: [], constants: ["bus"] }, records).model
+  expect model.constant("bus").is_near(3.0.ln(), 1e-10)
+}
+
+test "a nest of three is fitted, along with a member that's never available" {
+  closed = Option { name: "tram", is_available: false }
+  records =
+    survey.draw(1, 200).map(record => Record { ..record, options: record.options + [closed] })
+  nest = Nest { name: "shared", members: ["tram", "taxi", "bus", "train"] }
+  fit = choices.fit(Design { ..survey.design, nests: [nest] }, records)
+  expect fit.model.nests[0].1 < 1.0
+  expect fit.log_likelihood.is_near(textbook.log_likelihood(fit.model, records), 1e-9)
+}

@@ -2,6 +2,7 @@
 
 import choices { Design, FitError, Nest, Option, Record }
 import random
+import ./survey
 
 const design = Design { attributes: ["x"], nests: [Nest { name: "pair", members: ["0", "1"] }] }
 
@@ -72,4 +73,16 @@ test "no dissimilarity that could be held is likelier than the fitted one" {
     holding = Design { ..wider, held: [(:dissimilarity("pair"), value)] }
     expect choices.fit(holding, records).log_likelihood <= best + 1e-6
   }
+}
+
+fn repeated_survey(seed: u16, copies: Size) -> List<Record> {
+  survey.draw_from(survey.lopsided(), seed, 30).flat_map(record => List.filled(copies, record))
+}
+
+// Starting with both nests near zero isn't enough for these surveys.
+test "each nest gets a restart of its own, however many people were asked" {
+  copies = each(1, 300)
+  fit = choices.fit(survey.design, repeated_survey(1594, copies))
+  expect (fit.log_likelihood / F64(copies)).is_near(-29.64572, 1e-5)
+  expect choices.fit(survey.design, repeated_survey(1, copies)) fails FitError.collapsed(_)
 }
