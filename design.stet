@@ -74,6 +74,15 @@ fn Design.never_differing(self, records: [Record]) -> List<Text> {
   names
 }
 
+// Whether an option is in a nest or has a held constant, though no record lists it.
+spec fn Design.is_stranger(self, name: Text, records: [Record]) -> Bool {
+  ((any nest in @nests { nest.members.has(name) })
+      or (@constants.has(name) and any pair in @held { pair.0 == :constant(name) }))
+    and every record in records {
+      every option in record.options { option.name != name }
+    }
+}
+
 // Returns the members of nests that no record lists, even as unavailable.
 fn Design.never_listed(self, records: [Record]) -> List<Text> {
   @nests.flat_map(nest => nest.members).filter(member => {

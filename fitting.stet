@@ -76,6 +76,22 @@ pub fn fit(design: Design, records: [Record]) -> Fit fails FitError | ModelError
     }
   }
 
+  claim if fails FitError.never_listed(names) {
+    not names.is_empty()
+      and every name: Text { names.has(name) == design.is_stranger(name, records) }
+  }
+
+  // Only a failure that comes earlier can take the place of `never_listed`.
+  claim every name: Text {
+    if design.is_stranger(name, records) {
+      (fails FitError.never_listed(_))
+        or (fails FitError.no_records)
+        or (fails FitError.rejected(_))
+        or (fails FitError.never_differs(_))
+        or (fails ModelError(_))
+    }
+  }
+
   claim (fails FitError.no_records) == records.is_empty()
   claim if succeeds { result.keeps(design.held) }
   claim if succeeds { result.model.follows(design) }

@@ -65,3 +65,49 @@ test "a rejected record is reported before a misspelled held constant" {
     choices.Rejection { index: 6, reason: :chose_unavailable },
   ])
 }
+
+// The records list the tram only as unavailable, and the last three not at all.
+type Mode = car | bus | walk | tram | ferry | boat | bike
+type Constant = absent | free | held(i8)
+data Role { constant: Constant, is_nested: Bool }
+
+fn commuters() -> List<Record> {
+  menu = [Mode.car, Mode.bus, Mode.walk].map(mode => Option { name: mode.name })
+  closed = Option { name: "tram", is_available: false }
+  survey.tally(menu, [3, 2, 1]) + survey.tally(menu + [closed], [1, 1, 1])
+}
+
+fn with_roles(roles: [Role]) -> Design {
+  var design = Design { attributes: [] }, nest = Nest { name: "alike", members: [] }
+  for at, role in roles {
+    name = Mode.all[at].name
+    if role.is_nested { nest.members.push(name) }
+    if role.constant is not :absent { design.constants.insert(0, name) }
+    if role.constant is :held(value) { design.held.push((:constant(name), F64(value) / 64.0)) }
+  }
+
+  design.nests.push(nest)
+  design.held.push((:dissimilarity("alike"), 0.5))
+  design
+}
+
+test "a design is fitted only if the records list each of its options" (roles: [Role; 7]) {
+  design = with_roles(roles[..each(4..=7)])
+  unlisted: List<Text> = ["ferry", "boat", "bike"]
+  members = design.nests[0].members.filter(name => unlisted.has(name))
+  others = design.constants.filter(name => unlisted.has(name) and not members.has(name))
+  held = others.filter(name => design.held.any(pair => pair.0 == :constant(name)))
+
+  _ = choices.fit(design, commuters()) catch FitError(reason) {
+    if (members + held).is_empty() {
+      expect reason is not :never_listed(_)
+      expect others.all(name => reason is :no_effect(idle) and idle.has(:constant(name)))
+    } else {
+      expect reason == :never_listed(members + held)
+    }
+
+    return
+  }
+
+  expect members + others == []
+}
