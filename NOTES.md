@@ -1,8 +1,5 @@
 # Notes
 
-## Open questions
-- Should a held constant be refused if no record lists its option? It's accepted, since it may be for an option that doesn't exist yet. So if its name is misspelled, the real option gets a constant of 0 unnoticed.
-
 ## Rules that must always hold
 1. An option that's unavailable has a share of exactly zero, and has no effect on the others.
 2. A record that chose an unavailable option is never fitted, and I'm told its index. A sound record is never rejected.
@@ -11,10 +8,14 @@
 5. The weights that I get are at a peak of the likelihood of my records. If the records don't settle them, I get a failure and not a number.
 6. Adding an option never raises the share of another, but for rounding.
 7. The units of my attributes, and the order of my records and options, don't change what's predicted.
+8. If a fit succeeds, some record lists each option that its design gives a constant or puts in a nest.
+9. A design is refused as `never_listed` only for names that no record lists, and I'm told every such member of a nest and every such held constant.
 
 ## Other rules
 - Indexes of records and options count from 0.
-- `fit` reports one kind of failure at a time: rejected records first, then attributes that never differ, then mistakes in the design, and then the rest.
+- `fit` reports one kind of failure at a time: rejected records first, then attributes that never differ, then mistakes in the design, then `never_listed`, and last the rest.
+- `never_listed` gives the members of nests first, and then the options of held constants, in the order of the design's `constants`. A name that's both comes once, among the members. A constant that's held at 0 counts too.
+- An unlisted option's constant that isn't held fails as `no_effect`.
 - An attribute that never differs stops the fit, unless its weight is held. Leaving it out would predict, without a word, that changing it moves nobody.
 - A rejected record stops the fit, so that nothing is dropped unseen.
 - An attribute differs if two available options of one menu have unequal values, however close.

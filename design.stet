@@ -83,10 +83,15 @@ spec fn Design.is_stranger(self, name: Text, records: [Record]) -> Bool {
     }
 }
 
-// Returns the members of nests that no record lists, even as unavailable.
+// Returns the members of nests, and then the other options with held constants, that no record
+// lists, even as unavailable.
 fn Design.never_listed(self, records: [Record]) -> List<Text> {
-  @nests.flat_map(nest => nest.members).filter(member => {
-    not records.any(record => record.options.any(option => option.name == member))
+  claim every name: Text { result.has(name) == @is_stranger(name, records) }
+
+  members = @nests.flat_map(nest => nest.members)
+  held = @constants.filter(name => @holds(:constant(name)) and not members.has(name))
+  (members + held).filter(name => {
+    not records.any(record => record.options.any(option => option.name == name))
   })
 }
 

@@ -10,8 +10,8 @@ pub type FitError =
   | rejected(List<Rejection>)
   // These attributes never differ among the available options of any menu.
   | never_differs(List<Text>)
-  // No record lists these members of nests. If one is misspelled, the real option would be left out
-  // of its nest unnoticed.
+  // No record lists these members of nests, or these options whose constants are held. If one is
+  // misspelled, the real option would go without its nest or its constant unnoticed.
   | never_listed(List<Text>)
   // These are constants of options that never meet one of another name, and dissimilarities of
   // nests that never have two members available at once.
@@ -38,7 +38,7 @@ pub FitError is Shown {
       }
       :never_differs(names) =>
         "impossible to estimate what never differs within any menu: {names.join(", ")}"
-      :never_listed(names) => "these members of nests are in no record: {names.join(", ")}"
+      :never_listed(names) => "these options are in no record: {names.join(", ")}"
       :no_effect(parameters) => "no menu's shares depend on {in_words(parameters)}"
       :confounded(parameters) => "the records can't tell apart {in_words(parameters)}"
       :unbounded(parameters) =>

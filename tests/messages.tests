@@ -19,8 +19,7 @@ test "a long list of rejected records is cut short, and counted" {
 
 test "each other reason for no fit has its own words" {
   expect "{FitError.no_records}" == "there are no records"
-  expect "{FitError.never_listed(["txai", "buss"])}"
-    == "these members of nests are in no record: txai, buss"
+  expect "{FitError.never_listed(["txai", "buss"])}" == "these options are in no record: txai, buss"
   expect "{FitError.no_effect([:constant("Car")])}"
     == "no menu's shares depend on the constant of Car"
   expect "{FitError.unbounded([:weight("coupon")])}"

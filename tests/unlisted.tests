@@ -26,6 +26,7 @@ fn holding(option: Str, value: F64) -> Design {
 test "a misspelled held constant is refused, whatever its value" {
   design = holding("Toll road", each(-0.5, 0.0))
   expect choices.fit(design, drivers()) fails FitError.never_listed(["Toll road"])
+  expect "{FitError.never_listed(["Toll road"])}" == "these options are in no record: Toll road"
 }
 
 test "a held constant that's spelled right is used" {
