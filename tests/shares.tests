@@ -76,6 +76,20 @@ test "one more of many like options raises a rival's share only by rounding" {
   expect model.shares([Option { name: "train" }] + menu)[1] <= with_rounding(before, menu)
 }
 
+test "a train doesn't raise the share of a walk, among any number of buses" {
+  model = Model.new([], nests: [(Nest { name: "transit", members: ["bus", "train"] }, 1e-15)])
+  menu = [Option { name: "walk" }] + List.filled(each(31, 977, 9998), Option { name: "bus" })
+  after = [Option { name: "train" }] + menu
+  expect model.shares(after)[1] - model.shares(menu)[0] <= 1e-15
+}
+
+test "nor does it raise the walk's share of a market" {
+  model = Model.new([], nests: [(Nest { name: "transit", members: ["bus", "train"] }, 1e-15)])
+  menu = [Option { name: "walk" }] + List.filled(each(31, 977, 9998), Option { name: "bus" })
+  after = [Option { name: "train" }] + menu
+  expect model.market_shares([after])["walk"] - model.market_shares([menu])["walk"] <= 1e-15
+}
+
 test "a better option doesn't round a nest's members into a tie" {
   model = Model.new([("x", 1.0)], nests: [(Nest { name: "pair", members: ["a", "b"] }, 1e-300)])
   menu =
