@@ -33,21 +33,12 @@ test "shares match the textbook" (first: Drawn, rest: List<Drawn>, road: Tenths,
   for at, share in model.shares(menu) { expect share.is_near(expected[at], 1e-12) }
 }
 
-// A share is divided by a sum over the menu, whose rounding grows with the number of options.
-fn with_rounding(share: F64, menu: [Option]) -> F64 {
-  share + max(1e-15, 2.0 * F64.epsilon() * F64(menu.size) * share)
-}
-
 test "adding an option raises no other share" (first: Drawn, rest: List<Drawn>, added: Drawn) {
   model = travel(0.1, 0.8)
   menu = to_menu(first, rest)
   after = model.shares(menu + [to_option(added)])
   for at, before in model.shares(menu) {
-    expect if added.is_available {
-      after[at] <= with_rounding(before, menu)
-    } else {
-      after[at] == before
-    }
+    expect if added.is_available { after[at] - before <= 1e-15 } else { after[at] == before }
   }
 }
 
@@ -66,14 +57,14 @@ test "wherever it's added, an option raises no share of a close race" (
   at = Int(place) % (menu.size + 1)
   menu.insert(at, Option { name: added.name, attributes: [F64(utility) * 1e16, 0.0] })
   after = model.shares(menu)
-  for k, share in after[..at] + after[at + 1..] { expect share <= with_rounding(before[k], menu) }
+  for k, share in after[..at] + after[at + 1..] { expect share - before[k] <= 1e-15 }
 }
 
 test "one more of many like options raises a rival's share only by rounding" {
   model = Model.new([], nests: travel(1e-300, 1e-15).nests)
   menu = [Option { name: "walk" }] + List.filled(each(1..1000), Option { name: "bus" })
   before = model.shares(menu)[0]
-  expect model.shares([Option { name: "train" }] + menu)[1] <= with_rounding(before, menu)
+  expect model.shares([Option { name: "train" }] + menu)[1] - before <= 1e-15
 }
 
 test "a train doesn't raise the share of a walk, among any number of buses" {
