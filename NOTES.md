@@ -6,7 +6,7 @@
 3. If an attribute never differs within any menu, I'm told that it can't be estimated.
 4. Predicted shares are between zero and one, and sum to one within rounding.
 5. The weights that I get are at a peak of the likelihood of my records. If the records don't settle them, I get a failure and not a number.
-6. Adding an option never raises the share of another, but for rounding.
+6. In a menu of up to 10,000 options, adding one never raises another's share by more than 1e-15.
 7. The units of my attributes, and the order of my records and options, don't change what's predicted.
 8. If a fit succeeds, some record lists each option that its design gives a constant or puts in a nest.
 9. A design is refused as `never_listed` only for names that no record lists, and I'm told every such member of a nest and every such held constant.

@@ -4,6 +4,7 @@ part of choices
 
 import ./numeric/logit
 import ./numeric/proportions
+import ./numeric/tally { Tally }
 
 // Options that compete more closely with each other than with the rest. Members are options' names.
 pub data Nest { name: Text, members: List<Text> }
@@ -184,7 +185,7 @@ pub fn Model.market_shares(self, menus: [List<Option>]) -> Map<Text, F64> fails 
 }
 
 // Returns the number of people who are expected to choose each name.
-fn Model.head_counts(self, menus: [List<Option>]) -> Map<Text, F64> fails MarketError {
+fn Model.head_counts(self, menus: [List<Option>]) -> Map<Text, Tally> fails MarketError {
   claim never fails :no_menus
   claim (fails :bad_menu(_, _)) == any menu in menus { not @accepts(menu) }
   claim if fails :bad_menu(index, fault) {
@@ -196,13 +197,13 @@ fn Model.head_counts(self, menus: [List<Option>]) -> Map<Text, F64> fails Market
   }
 
   claim if succeeds {
-    every name, count in result { count == 0.0 or is_on_offer(name, menus) }
+    every name, count in result { count == Tally {} or is_on_offer(name, menus) }
   }
 
-  var totals = Map<Text, F64>()
+  var totals = Map<Text, Tally>()
   for index, menu in menus {
     shares = @shares(menu) catch reason { fail :bad_menu(index, reason) }
-    for at, option in menu { totals.get_or_insert(option.name, 0.0) += shares[at] }
+    for at, option in menu { totals.get_or_insert(option.name, Tally {}).add(shares[at]) }
   }
 
   totals

@@ -1,6 +1,7 @@
 // The formulas for the probability of a choice.
 
 import ./proportions
+import ./tally
 
 // An available option. Its nest is an index into the list of dissimilarities.
 pub data Offer { utility: F64, nest: Size? }
@@ -34,7 +35,7 @@ pub fn groups(nests: [Size?]) -> List<List<Size>> {
 pub fn probabilities(offers: [Offer], dissimilarities: [F64]) -> List<F64> {
   claim result.size == offers.size and proportions.make_a_whole(result)
 
-  // A nest's log-sum would be lost to rounding if it were added to a large common utility.
+  // Measuring from the best keeps a large common utility from overflowing an exponential.
   best = offers.map(offer => offer.utility).max() else panic("a menu has an offer")
   var amounts = List.filled(offers.size, 0.0)
   for members in groups(offers.map(offer => offer.nest)) {
@@ -43,9 +44,13 @@ pub fn probabilities(offers: [Offer], dissimilarities: [F64]) -> List<F64> {
     // Members are measured from their own best, or an outsider could round them into a tie.
     var within = members.map(at => offers[at].utility)
     own_best = within.max() else panic("a group has a member")
-    for edit utility in within { utility -= own_best }
-    appeal = (own_best - best + soften(edit within, dissimilarity)).exp()
-    for place, at in members { amounts[at] = appeal * within[place] }
+    for edit value in within { value = ((value - own_best) / dissimilarity).exp() }
+
+    // `soften` is good enough for a likelihood. But in a large nest, its plain sum and its
+    // logarithm round so much that a newcomer could raise another's share.
+    total = tally.sum(within).value()
+    appeal = (own_best - best).exp() * total.pow(dissimilarity)
+    for place, at in members { amounts[at] = appeal * (within[place] / total) }
   }
 
   proportions.of(amounts)

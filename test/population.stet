@@ -1,6 +1,7 @@
-// Everyone counts in a market of a million people, and its shares still sum to one.
+// Everyone counts in a market of a million people, its shares still sum to one, and a newcomer
+// raises none of them.
 
-import choices { Model, Option }
+import choices { Model, Nest, Option }
 
 fn main() {
   closed = Option { name: "ferry", is_available: false }
@@ -11,5 +12,13 @@ fn main() {
   if not shares.sum().is_near(1.0, 1e-15) { panic("the shares don't sum to one") }
   for at, expected in [0.3, 0.3, 0.3, 0.1, 0.0] {
     if not shares[at].is_near(expected, 1e-10 * expected) { panic("a share isn't the mean") }
+  }
+
+  model = Model.new([], nests: [(Nest { name: "transit", members: ["bus", "train"] }, 1e-15)])
+  before = model.market_shares(menus)
+  for edit menu in menus[..900_000] { menu.push(Option { name: "train" }) }
+  after = model.market_shares(menus)
+  for name, share in before {
+    if after[name] - share > 1e-15 { panic("a newcomer raised a share") }
   }
 }

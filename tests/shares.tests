@@ -74,7 +74,19 @@ test "a train doesn't raise the share of a walk, among any number of buses" {
   expect model.shares(after)[1] - model.shares(menu)[0] <= 1e-15
 }
 
-test "nor does it raise the walk's share of a market" {
+test "a walk's share among many buses is right to its last digit or so" {
+  model = Model.new([], nests: [(Nest { name: "transit", members: ["bus", "train"] }, 1e-15)])
+  menu = [Option { name: "walk" }] + List.filled(977, Option { name: "bus" })
+  expect model.shares(menu)[0].is_near(0.4999999999999983, 2e-16)
+  expect model.shares([Option { name: "train" }] + menu)[1].is_near(0.4999999999999983, 2e-16)
+}
+
+test "a menu of more than 10,000 options has shares too" {
+  shares = Model.new([]).shares(List.filled(50_000, Option { name: "bus" }))
+  expect shares == List.filled(50_000, 1.0 / 50_000.0)
+}
+
+test "a train doesn't raise a walk's share of a market" {
   model = Model.new([], nests: [(Nest { name: "transit", members: ["bus", "train"] }, 1e-15)])
   menu = [Option { name: "walk" }] + List.filled(each(31, 977, 9998), Option { name: "bus" })
   after = [Option { name: "train" }] + menu
