@@ -203,7 +203,11 @@ fn Model.head_counts(self, menus: [List<Option>]) -> Map<Text, Tally> fails Mark
   var totals = Map<Text, Tally>()
   for index, menu in menus {
     shares = @shares(menu) catch reason { fail :bad_menu(index, reason) }
-    for at, option in menu { totals.get_or_insert(option.name, Tally {}).add(shares[at]) }
+    for at, option in menu {
+      invariant every name, count in totals { count == Tally {} or is_on_offer(name, menus) }
+
+      totals.get_or_insert(option.name, Tally {}).add(shares[at])
+    }
   }
 
   totals

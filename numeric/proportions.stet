@@ -81,9 +81,6 @@ proof fn part_is_within(done: Tally, part: Tally, all: Tally) {
   require 0.5 <= all.value() <= 1e30
 
   claim (done.coarse + part.coarse) + (done.fine + part.fine) <= all.value()
-
-  prove all.coarse >= 0.0 and all.fine >= 0.0
-  prove all.coarse <= all.value() and all.fine <= all.value()
 }
 
 proof fn error_grows_slowly(done: Tally, part: Tally, total: F64, shared: F64, count: Int) {

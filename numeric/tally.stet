@@ -19,6 +19,8 @@ pub fn Tally.of(amount: F64) -> Tally {
 }
 
 pub fn Tally.add(edit self, amount: F64) {
+  claim if old self == Tally {} and amount == 0.0 { self == Tally {} }
+
   part = Tally.of(amount)
   @coarse += part.coarse
   @fine += part.fine
