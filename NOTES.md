@@ -10,6 +10,11 @@
 7. The units of my attributes, and the order of my records and options, don't change what's predicted.
 8. If a fit succeeds, some record lists each option that its design gives a constant or puts in a nest.
 9. A design is refused as `never_listed` only for names that no record lists, and I'm told every such member of a nest and every such held constant.
+10. A sound record or menu whose factor is 0 changes no estimate, standard error or share.
+11. Multiplying every factor by one positive number changes no fit or share, beyond rounding.
+12. Splitting a named respondent's record into copies that divide its factor changes no estimate or standard error, beyond rounding.
+
+These hold for a survey's fit as for an ordinary one. There, the likelihood and the menus are those of the records with a positive factor, but any record can list an option.
 
 ## Other rules
 - Indexes of records and options count from 0.
@@ -29,4 +34,11 @@
 - Attributes count as confounded if they're proportional, or add up, to about five digits.
 - An attribute is too extreme if one of its differences is 1e100 times the median one. A held weight is too, if its product with that median overflows or is small enough to lose digits, and so is a held dissimilarity below about 2e-308.
 - An offset that a menu's options have in common costs a fit no precision, but it does cost shares some. If it's 1e12 times their differences, shares are good to about four digits.
-- Standard errors take the records as independent, so they're too small if one person made several of the choices.
+- An ordinary fit's standard errors take the records as independent, so they're too small if one person made several of the choices. A survey's fit allows for that.
+- A record with an old flaw and a bad factor is rejected once, for the old flaw. Likewise, a market names the first menu that's at fault, and its options before its factor.
+- A flawed record or menu is refused even if every factor is 0.
+- A factor or a total of -0.0 is 0, and not negative.
+- Respondents' names are compared exactly, and an empty one is a name like any other.
+- In a survey, the median difference that decides what's too extreme counts each record by its factor.
+- Expanding doesn't look at attributes. A record with bad attributes and a bad factor is refused for its factor.
+- A refused expansion gives each name once, in the order in which the totals or the records first have it.
