@@ -6,6 +6,7 @@
 import math
 import sorted
 import ./logit
+import ./median
 import ./symmetric { Sum, Symmetric, add_scaled, carry }
 
 // Each available option is a row of `width` values, less those of the option that was chosen from
@@ -22,8 +23,8 @@ pub type Sample {
 // The rows of one nest in one menu, or the row of an option that's in no nest.
 data Group { start: Size, end: Size, nest: Size?, has_chosen: Bool }
 
-// A range of groups.
-data Menu { start: Size, end: Size }
+// A range of groups. The log of its choice's probability is multiplied by its factor.
+data Menu { start: Size, end: Size, factor: F64 }
 
 // The information is the negative of the matrix of second derivatives.
 pub data Evaluation { log_likelihood: F64, gradient: List<F64>, information: Symmetric }
@@ -48,7 +49,7 @@ data Scratch {
 pub fn Sample.new(width: Size, nest_count: Size) -> Sample { Sample { width, nest_count } }
 
 // Adds a menu, given its options' values end to end, the nest of each, and the chosen one's index.
-pub fn Sample.add(edit self, values: [F64], nests: [Size?], chosen: Size) {
+pub fn Sample.add(edit self, values: [F64], nests: [Size?], chosen: Size, factor: F64 = 1.0) {
   require values.size == nests.size * @width, chosen < nests.size
 
   first_group = @groups.size
@@ -66,7 +67,16 @@ pub fn Sample.add(edit self, values: [F64], nests: [Size?], chosen: Size) {
     @row_count = end
   }
 
-  @menus.push(Menu { start: first_group, end: @groups.size })
+  @menus.push(Menu { start: first_group, end: @groups.size, factor })
+}
+
+pub fn Sample.has_factors(self) -> Bool { @menus.any(menu => menu.factor != 1.0) }
+
+// Calls `visit` with each row, and the factor of its menu.
+pub fn Sample.visit_rows(self, visit: fn([F64], F64)) {
+  for menu in @menus {
+    for at in @groups[menu.start].start..@groups[menu.end - 1].end { visit(@row(at), menu.factor) }
+  }
 }
 
 pub fn Sample.row(self, at: Size) -> [F64] { @values[at * @width..(at + 1) * @width] }
@@ -91,14 +101,28 @@ fn Sample.magnitudes(self, column: Size) -> List<F64> {
 // alike, and takes the same path in any of the caller's units. A mean would be thrown off by one
 // outlier.
 pub fn Sample.rescale(edit self, column: Size) -> F64 {
+  unit = @median_magnitude(column) else return 1.0
+  for at in 0..@row_count { @values[at * @width + column] /= unit }
+  unit
+}
+
+// A row counts by its factor, so that dividing a menu's among copies doesn't change the path.
+fn Sample.median_magnitude(self, column: Size) -> F64? {
+  if @has_factors() {
+    var counted = List<(F64, F64)>()
+    @visit_rows((row, factor) => {
+      if row[column] != 0.0 { counted.push((row[column].abs(), factor)) }
+    })
+
+    return if counted.is_empty() { none } else { median.weighted(counted) }
+  }
+
   var sizes = @magnitudes(column)
-  if sizes.is_empty() { return 1.0 }
+  if sizes.is_empty() { return none }
 
   middle = (sizes.size - 1) / 2
   sorted.select_nth(edit sizes, middle, (a, b) => a < b)
-  unit = sizes[middle]
-  for at in 0..@row_count { @values[at * @width + column] /= unit }
-  unit
+  sizes[middle]
 }
 
 // Whether a column's squares can be added up over any sample, with room to spare.
@@ -117,9 +141,9 @@ pub fn Sample.evaluate(self, point: [F64], kind: Information = :observed) -> Eva
   var log_likelihood = math.ExactSum.new(), gradient = zeros
   for menu in @menus {
     groups = @groups[menu.start..menu.end]
-    log_likelihood.add(@find_probabilities(groups, point, edit scratch))
-    add_between_groups(groups, edit scratch, edit total)
-    @add_within_nests(groups, point, kind, edit scratch, edit total)
+    log_likelihood.add(menu.factor * @find_probabilities(groups, point, edit scratch))
+    add_between_groups(groups, menu.factor, edit scratch, edit total)
+    @add_within_nests(groups, menu.factor, point, kind, edit scratch, edit total)
     carry(edit gradient, edit total.gradient)
   }
 
@@ -155,7 +179,12 @@ fn Sample.find_probabilities(self, groups: [Group], point: [F64], edit scratch: 
 }
 
 // Adds the derivatives of the choice of a group, as if each log-sum were linear in the point.
-fn add_between_groups(groups: [Group], edit scratch: Scratch, edit total: Derivatives) {
+fn add_between_groups(
+  groups: [Group],
+  factor: F64,
+  edit scratch: Scratch,
+  edit total: Derivatives,
+) {
   size = scratch.mean.size
   scratch.mean.fill(0.0)
   for g, share in scratch.between {
@@ -167,8 +196,8 @@ fn add_between_groups(groups: [Group], edit scratch: Scratch, edit total: Deriva
       scratch.deviation[k] = scratch.slopes[g * size + k] - scratch.mean[k]
     }
 
-    total.information.add_outer(scratch.deviation, scratch.between[g])
-    if group.has_chosen { add_scaled(edit total.gradient, scratch.deviation, 1.0) }
+    total.information.add_outer(scratch.deviation, factor * scratch.between[g])
+    if group.has_chosen { add_scaled(edit total.gradient, scratch.deviation, factor) }
   }
 }
 
@@ -180,6 +209,7 @@ fn add_between_groups(groups: [Group], edit scratch: Scratch, edit total: Deriva
 fn Sample.add_within_nests(
   self,
   groups: [Group],
+  factor: F64,
   point: [F64],
   kind: Information,
   edit scratch: Scratch,
@@ -191,13 +221,13 @@ fn Sample.add_within_nests(
     slope = scratch.slopes[g * point.size..(g + 1) * point.size]
     mean_utility = math.dot(slope[..@width], point[..@width])
     chance = if kind is :expected { scratch.between[g] } else { F64(Int(group.has_chosen)) }
-    factor = inverse * (scratch.between[g] + chance * (inverse - 1.0))
+    bend = factor * inverse * (scratch.between[g] + chance * (inverse - 1.0))
 
     scratch.deviation.fill(0.0)
     for at in group.start..group.end {
       for k, value in @row(at) { scratch.deviation[k] = value - slope[k] }
       scratch.deviation[own] = (mean_utility - math.dot(@row(at), point[..@width])) * inverse
-      total.information.add_outer(scratch.deviation, factor * scratch.within[at - groups[0].start])
+      total.information.add_outer(scratch.deviation, bend * scratch.within[at - groups[0].start])
     }
 
     if not group.has_chosen { continue }
@@ -205,11 +235,12 @@ fn Sample.add_within_nests(
     // The chosen row is all zeros.
     for k in 0..@width { scratch.deviation[k] = -slope[k] }
     scratch.deviation[own] = mean_utility * inverse
-    add_scaled(edit total.gradient, scratch.deviation, inverse)
+    add_scaled(edit total.gradient, scratch.deviation, factor * inverse)
     if kind is :expected { continue }
 
     for k, value in scratch.deviation {
-      total.information.add(own, k, value * inverse * inverse * if k == own { 2.0 } else { 1.0 })
+      amount = factor * value * inverse * inverse
+      total.information.add(own, k, amount * if k == own { 2.0 } else { 1.0 })
     }
   }
 }

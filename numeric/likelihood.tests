@@ -41,3 +41,28 @@ test "the derivatives match finite differences" (seed: u16) {
     }
   }
 }
+
+test "a menu with a factor counts as that many copies of it" (seed: u16) {
+  var rng = random.new(seed), expanded = Sample.new(2, 2), copied = Sample.new(2, 2)
+  for _ in 0..4 {
+    nests = List.filled_by(rng.between(1, 7), _ => nest_choices[rng.below(3)])
+    values = List.filled_by(2 * nests.size, _ => rng.normal())
+    (chosen, count) = (rng.below(nests.size), rng.between(1, 5))
+    expanded.add(values, nests, chosen, F64(count))
+    for _ in 0..count { copied.add(values, nests, chosen) }
+  }
+
+  point = random_point(edit rng)
+  kind = each(Information.all)
+  (found, expected) = (expanded.evaluate(point, kind), copied.evaluate(point, kind))
+  expect found.log_likelihood.is_near(expected.log_likelihood, 1e-10)
+  for i in 0..4 {
+    expect found.gradient[i].is_near(expected.gradient[i], 1e-10)
+    for j in 0..4 {
+      expect found.information.at(i, j).is_near(expected.information.at(i, j), 1e-9)
+    }
+  }
+
+  (unit, expected_unit) = (expanded.rescale(1), copied.rescale(1))
+  expect unit == expected_unit
+}

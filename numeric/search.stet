@@ -126,14 +126,14 @@ fn confounded_columns(sample: Sample, columns: [Size]) -> List<Size> {
 // Sums the outer products of the rows in these columns, with each row divided by its `size`.
 fn products(sample: Sample, columns: [Size], size: fn([F64]) -> F64) -> Symmetric {
   var sum = Sum.new(sample.width), row = List.filled(sample.width, 0.0)
-  for at in 0..sample.row_count {
-    for k in columns { row[k] = sample.row(at)[k] }
+  sample.visit_rows((whole, factor) => {
+    for k in columns { row[k] = whole[k] }
     divisor = size(row)
-    if divisor == 0.0 { continue }
+    if divisor == 0.0 { return }
 
     for edit value in row { value /= divisor }
-    sum.add_outer(row, 1.0)
-  }
+    sum.add_outer(row, factor)
+  })
 
   sum.total()
 }
