@@ -8,8 +8,9 @@ pub data Record { options: List<Option>, chosen: Int }
 // A record that can't be fitted. Its index counts from 0.
 pub data Rejection { index: Int, reason: Flaw }
 
-// The number in `bad_attributes` is an option's index in the record.
-pub type Flaw = chose_unavailable | chose_unlisted | bad_attributes(Int)
+// The number in `bad_attributes` is an option's index in the record. Only a survey's records have
+// factors, and a bad one is negative or isn't finite.
+pub type Flaw = chose_unavailable | chose_unlisted | bad_attributes(Int) | bad_factor
 
 pub Rejection is Shown {
   fn text(self) -> Text {
@@ -17,6 +18,7 @@ pub Rejection is Shown {
       :chose_unavailable => "record {@index} chose an unavailable option"
       :chose_unlisted => "record {@index} chose an option that it doesn't list"
       :bad_attributes(at) => "in record {@index}, {MenuError.bad_attributes(at)}"
+      :bad_factor => "record {@index} needs a factor that's finite and not negative"
     }
   }
 }
@@ -36,6 +38,7 @@ spec fn Record.has_flaw(self, flaw: Flaw, attribute_count: Int) -> Bool {
     :chose_unavailable => @chose_unavailable()
     :chose_unlisted => @chosen < 0 or @chosen >= @options.size
     :bad_attributes(at) => 0 <= at < @options.size and not @options[at].is_sound(attribute_count)
+    :bad_factor => false
   }
 }
 

@@ -56,3 +56,8 @@ test "a bad model, menu or trade-off says what's wrong with it" {
   expect "{TradeOffError.weightless("color")}"
     == "color has no weight, so nothing can be valued in it"
 }
+
+test "a bad factor is named by its index" {
+  expect "{Rejection { index: 3, reason: :bad_factor }}"
+    == "record 3 needs a factor that's finite and not negative"
+}

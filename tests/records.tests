@@ -1,4 +1,5 @@
-import choices { Option, Record, Rejection }
+import choices { Option, Record, Rejection, Response }
+import ./drivers
 
 test "every flawed record is rejected by its index" {
   open = Option { name: "car", attributes: [1.0] }
@@ -23,4 +24,29 @@ test "every flawed record is rejected by its index" {
     Rejection { index: 6, reason: :bad_attributes(0) },
     Rejection { index: 7, reason: :chose_unavailable },
   ]
+}
+
+test "a survey's bad factors are rejected by index with its other flaws" {
+  expect choices.survey_rejections(drivers.flawed(), 2) == [
+    Rejection { index: 1, reason: :bad_factor },
+    Rejection { index: 3, reason: :bad_factor },
+    Rejection { index: 6, reason: :chose_unavailable },
+    Rejection { index: 7, reason: :chose_unavailable },
+  ]
+}
+
+test "a factor is bad just if it's negative or isn't finite, and old flaws come first" {
+  (factor, is_bad) = each(
+    (0.0, false),
+    (-0.0, false),
+    (5e-324, false),
+    (F64.max_value(), false),
+    (-5e-324, true),
+    (F64.infinity(), true),
+    (-F64.infinity(), true),
+  )
+  response = Response { record: drivers.records()[0], factor }
+  expect choices.survey_rejections([response], 2).size == Int(is_bad)
+  expect choices.survey_rejections([response], 3)
+    == [Rejection { index: 0, reason: :bad_attributes(0) }]
 }

@@ -1,0 +1,29 @@
+// The six records of the README's first example, as a survey.
+
+import choices { Design, Option, Record, Response }
+import ./survey
+
+pub const design = Design { attributes: ["minutes", "dollars"] }
+
+pub fn roads(toll: F64) -> List<Option> {
+  [
+    Option { name: "free road", attributes: [40.0, 0.0] },
+    Option { name: "toll road", attributes: [30.0, toll] },
+  ]
+}
+
+pub fn records() -> List<Record> {
+  survey.tally(roads(2.0), [1, 1]) + survey.tally(roads(4.0), [3, 1])
+}
+
+pub fn with_factors(factors: [F64]) -> List<Response> {
+  List.filled_by(6, at => Response { record: records()[at], factor: factors[at] })
+}
+
+// Two of these have bad factors, and two more chose an unavailable option.
+pub fn flawed() -> List<Response> {
+  var closed = Record { options: roads(2.0), chosen: 1 }
+  closed.options[1].is_available = false
+  with_factors([1.0, -1.0, 1.0, F64.nan(), 1.0, 1.0])
+    + [0.0, -2.0].map(factor => Response { record: closed, factor })
+}
