@@ -151,6 +151,29 @@ pub fn Sample.evaluate(self, point: [F64], kind: Information = :observed) -> Eva
   Evaluation { log_likelihood: log_likelihood.value(), gradient, information }
 }
 
+// Returns the gradient of each person's part of the log-likelihood, end to end. `person_of` has a
+// number below `person_count` for each menu.
+pub fn Sample.scores(self, point: [F64], person_of: [Size], person_count: Size) -> List<F64> {
+  require point.size == @width + @nest_count, person_of.size == @menus.size
+
+  zeros = List.filled(point.size, 0.0)
+  var own = Derivatives { gradient: zeros, information: Sum.new(point.size) }
+  var scratch = Scratch { mean: zeros, deviation: zeros }
+  var scores = List.filled(person_count * point.size, 0.0)
+  for at, menu in @menus {
+    groups = @groups[menu.start..menu.end]
+    own.gradient.fill(0.0)
+    _ = @find_probabilities(groups, point, edit scratch)
+    add_between_groups(groups, menu.factor, edit scratch, edit own)
+    @add_within_nests(groups, menu.factor, point, :observed, edit scratch, edit own)
+
+    start = person_of[at] * point.size
+    add_scaled(edit scores[start..start + point.size], own.gradient, 1.0)
+  }
+
+  scores
+}
+
 // Fills in a menu's probabilities and slopes, and returns the log of its choice's probability. A
 // log-sum's slope is the group's mean row for the weights, and its entropy for the dissimilarity.
 fn Sample.find_probabilities(self, groups: [Group], point: [F64], edit scratch: Scratch) -> F64 {

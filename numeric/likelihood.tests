@@ -66,3 +66,19 @@ test "a menu with a factor counts as that many copies of it" (seed: u16) {
   (unit, expected_unit) = (expanded.rescale(1), copied.rescale(1))
   expect unit == expected_unit
 }
+
+test "a person's score is the gradient of their own menus" (seed: u16) {
+  var rng = random.new(seed), sample = Sample.new(2, 2), own = List.filled(3, Sample.new(2, 2))
+  person_of = List.filled_by(6, _ => Size(rng.below(3)))
+  for person in person_of {
+    nests = List.filled_by(rng.between(1, 7), _ => nest_choices[rng.below(3)])
+    values = List.filled_by(2 * nests.size, _ => rng.normal())
+    (chosen, factor) = (rng.below(nests.size), rng.float())
+    sample.add(values, nests, chosen, factor)
+    own[person].add(values, nests, chosen, factor)
+  }
+
+  point = random_point(edit rng)
+  expected = own.flat_map(part => part.evaluate(point).gradient)
+  for at, score in sample.scores(point, person_of, 3) { expect score.is_near(expected[at], 1e-10) }
+}

@@ -2,15 +2,19 @@
 
 import ./likelihood { Sample }
 import ./newton { Climb, Ending }
+import ./scatter { Scatter }
 import ./separation
 import ./symmetric { Sum, Symmetric }
 
 pub type Peak {
   pub readonly point: List<F64>,
   pub readonly log_likelihood: F64,
-  // The indexes of the numbers that are neither held nor at a limit, and their covariance.
+  // The indexes of the numbers that are neither held nor at a limit, and the inverse of their
+  // information. That's their covariance, if the menus are independent and have no factors.
   moving: List<Size>,
-  covariance: Symmetric,
+  inverse: Symmetric,
+  // In a survey, the covariance is this between two of those inverses.
+  scatter: Scatter? = none,
 }
 
 // Each list has indexes into a point.
@@ -51,7 +55,22 @@ pub fn maximize(sample: Sample, start: [F64], free: [Size]) -> Peak fails Obstac
 
   Climb { point, moving, here, .. } = take best
   factor = here.information.select(moving).factor() else panic("a peak is curved every way")
-  Peak { point, log_likelihood: here.log_likelihood, moving, covariance: factor.inverse() }
+  Peak { point, log_likelihood: here.log_likelihood, moving, inverse: factor.inverse() }
+}
+
+// Returns the same peak, with standard errors that take only people as independent. `person_of` has
+// a number below `person_count` for each menu.
+pub fn Peak.for_people(self, sample: Sample, person_of: [Size], person_count: Size) -> Peak {
+  if person_count <= max(@moving.size, 1) { return Peak { ..self, moving: [] } }
+
+  correction = (F64(person_count) / F64(person_count - 1)).sqrt()
+  scores = sample.scores(@point, person_of, person_count)
+  var scatter = Scatter.new(@moving.size)
+  for person in 0..person_count {
+    scatter.add(@moving.map(k => correction * scores[person * @point.size + k]))
+  }
+
+  Peak { ..self, scatter }
 }
 
 // Returns the standard error of a weighted sum of the point's numbers, if any of them was
@@ -59,9 +78,14 @@ pub fn maximize(sample: Sample, start: [F64], free: [Size]) -> Peak fails Obstac
 pub fn Peak.standard_error(self, slopes: [F64]) -> F64? {
   if @moving.all(k => slopes[k] == 0.0) { return none }
 
+  if @scatter is some(scatter) {
+    own = @moving.map(k => slopes[k])
+    return scatter.along(@inverse.times(own))
+  }
+
   var variance = 0.0
   for i, a in @moving {
-    for j, b in @moving { variance += slopes[a] * slopes[b] * @covariance.at(i, j) }
+    for j, b in @moving { variance += slopes[a] * slopes[b] * @inverse.at(i, j) }
   }
 
   variance.sqrt()

@@ -62,6 +62,10 @@ pub fn carry(edit settled: [F64], edit recent: [F64]) {
 
 pub fn Symmetric.at(self, i: Size, j: Size) -> F64 { @rows[max(i, j)][min(i, j)] }
 
+pub fn Symmetric.times(self, vector: [F64]) -> List<F64> {
+  List.filled_by(@rows.size, i => math.dot(List.filled_by(@rows.size, j => @at(i, j)), vector))
+}
+
 pub inline fn add_scaled(edit total: [F64], vector: [F64], factor: F64) {
   require total.size == vector.size
 
