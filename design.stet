@@ -54,45 +54,47 @@ spec fn Design.is_hopeless(self, attribute: Size, records: [Record]) -> Bool {
     and every record in records { not record.contrasts(attribute) }
 }
 
-fn Design.never_differing(self, records: [Record]) -> List<Text> {
-  proved require every record in records { record.is_sound(@attributes.size) }
+// Returns the attributes whose weights are asked for, though they never differ.
+fn Design.never_differing(self, differs: pure fn(Size) -> Bool) -> List<Text> {
   claim every at in 0..@attributes.size {
-    if @is_hopeless(at, records) { result.has(@attributes[at]) }
+    if not @holds(:weight(@attributes[at])) and not differs(at) { result.has(@attributes[at]) }
   }
 
   claim every name in result {
-    any at in 0..@attributes.size { @attributes[at] == name and @is_hopeless(at, records) }
+    any at in 0..@attributes.size {
+      @attributes[at] == name and not @holds(:weight(name)) and not differs(at)
+    }
   }
 
   var names = List<Text>()
   for at, name in @attributes {
-    if not @holds(:weight(name)) and not records.any(record => record.differs_in(at)) {
-      names.push(name)
-    }
+    if not @holds(:weight(name)) and not differs(at) { names.push(name) }
   }
 
   names
 }
 
+// Whether an option is in a nest or has a held constant.
+spec fn Design.relies_on(self, name: Text) -> Bool {
+  (any nest in @nests { nest.members.has(name) })
+    or (@constants.has(name) and any pair in @held { pair.0 == :constant(name) })
+}
+
 // Whether an option is in a nest or has a held constant, though no record lists it.
 spec fn Design.is_stranger(self, name: Text, records: [Record]) -> Bool {
-  ((any nest in @nests { nest.members.has(name) })
-      or (@constants.has(name) and any pair in @held { pair.0 == :constant(name) }))
-    and every record in records {
-      every option in record.options { option.name != name }
-    }
+  @relies_on(name) and every record in records {
+    every option in record.options { option.name != name }
+  }
 }
 
 // Returns the members of nests, and then the other options with held constants, that no record
 // lists, even as unavailable.
-fn Design.never_listed(self, records: [Record]) -> List<Text> {
-  claim every name: Text { result.has(name) == @is_stranger(name, records) }
+fn Design.never_listed(self, is_seen: pure fn(Str) -> Bool) -> List<Text> {
+  claim every name: Text { result.has(name) == (@relies_on(name) and not is_seen(name)) }
 
   members = @nests.flat_map(nest => nest.members)
   held = @constants.filter(name => @holds(:constant(name)) and not members.has(name))
-  (members + held).filter(name => {
-    not records.any(record => record.options.any(option => option.name == name))
-  })
+  (members + held).filter(name => not is_seen(name))
 }
 
 fn Design.width(self) -> Size { @attributes.size + @constants.size }
@@ -105,11 +107,11 @@ fn Design.model_at(self, point: [F64]) -> Model fails ModelError {
   )
 }
 
-// Packs the available options of sound records.
-fn Design.sample(self, records: [Record]) -> Sample fails ModelError {
+// Packs the available options of sound records, with a factor for each record.
+fn Design.sample(self, records: [read Record], factors: [F64]) -> Sample fails ModelError {
   nest_of = index_members(@nests)
   var sample = Sample.new(@width(), @nests.size), values = List<F64>(), nests = List<Size?>()
-  for record in records {
+  for at, record in records {
     values.clear()
     nests.clear()
     for option in record.options {
@@ -122,7 +124,8 @@ fn Design.sample(self, records: [Record]) -> Sample fails ModelError {
       nests.push(nest_of.get(option.name))
     }
 
-    sample.add(values, nests, record.options[..record.chosen].count(option => option.is_available))
+    chosen = record.options[..record.chosen].count(option => option.is_available)
+    sample.add(values, nests, chosen, factors[at])
   }
 
   sample

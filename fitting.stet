@@ -100,11 +100,11 @@ pub fn fit(design: Design, records: [Record]) -> Fit fails FitError | ModelError
   if not rejected.is_empty() { fail FitError.rejected(rejected) }
   if records.is_empty() { fail FitError.no_records }
 
-  hopeless = design.never_differing(records)
+  hopeless = design.never_differing(at => records.any(record => record.differs_in(at)))
   if not hopeless.is_empty() { fail FitError.never_differs(hopeless) }
 
   design.check()
-  strangers = design.never_listed(records)
+  strangers = design.never_listed(name => records.any(record => record.lists(name)))
   if not strangers.is_empty() { fail FitError.never_listed(strangers) }
 
   estimate(design, records)
@@ -114,7 +114,14 @@ fn estimate(design: Design, records: [Record]) -> Fit fails FitError | ModelErro
   claim if succeeds and design.can_hold() { result.keeps(design.held) }
   claim if succeeds { result.model.follows(design) }
 
-  var sample = design.sample(records)
+  var sample = design.sample(records.map(record => record), List.filled(records.size, 1.0))
+  (peak, units) = find_peak(design, edit sample)
+  Fit.at(peak, units, design)
+}
+
+// Rescales a sample's columns, and returns its peak with the unit of each parameter.
+fn find_peak(design: Design, edit sample: Sample) -> (search.Peak, List<F64>)
+    fails FitError | ModelError {
   units = List.filled_by(sample.width, column => sample.rescale(column))
     + List.filled(sample.nest_count, 1.0)
   parameters = design.parameters()
@@ -129,7 +136,7 @@ fn estimate(design: Design, records: [Record]) -> Fit fails FitError | ModelErro
 
   peak = search.maximize(sample, start, free) catch obstacle { fail explain(obstacle, parameters) }
   check_range(parameters, k => (peak.point[k] / units[k]).is_finite())
-  Fit.at(peak, units, design)
+  (peak, units)
 }
 
 fn check_range(parameters: [Parameter], is_in_range: fn(Size) -> Bool) fails FitError {

@@ -93,3 +93,5 @@ fn Record.differs_in(self, attribute: Size) -> Bool {
   value = @options[@chosen].attributes[attribute]
   @options.any(option => option.is_available and option.attributes[attribute] != value)
 }
+
+fn Record.lists(self, name: Str) -> Bool { @options.any(option => option.name == name) }
