@@ -35,10 +35,14 @@ fn estimate_survey(design: Design, responses: [Response]) -> Fit fails FitError 
   }
 
   (person_of, person_count) = number_people(counted)
-  scaled = factors.averaging_one(counted.map(response => response.factor))
+
+  // The search's path depends a little on the factors' total. Splitting a record changes the number
+  // of records, so they're made to total the number of people.
+  mean = F64(person_count) / F64(counted.size)
+  scaled = factors.averaging_one(counted.map(response => response.factor)).map(one => one * mean)
   var sample = design.sample(counted.map(response => response.record), scaled)
   (peak, units) = find_peak(design, edit sample)
-  Fit.at(peak.for_people(sample, person_of, person_count), units, design)
+  Fit.at(peak.for_survey(sample, person_of, person_count), units, design)
 }
 
 fn Response.counts(self) -> Bool {

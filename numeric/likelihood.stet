@@ -72,6 +72,8 @@ pub fn Sample.add(edit self, values: [F64], nests: [Size?], chosen: Size, factor
 
 pub fn Sample.has_factors(self) -> Bool { @menus.any(menu => menu.factor != 1.0) }
 
+pub fn Sample.total_factor(self) -> F64 { math.sum_of(@menus, menu => menu.factor) }
+
 // Calls `visit` with each row, and the factor of its menu.
 pub fn Sample.visit_rows(self, visit: fn([F64], F64)) {
   for menu in @menus {

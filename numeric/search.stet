@@ -1,6 +1,6 @@
 // Finds the peak of a sample's likelihood, or the reason why it has none.
 
-import ./likelihood { Sample }
+import ./likelihood { Evaluation, Sample }
 import ./newton { Climb, Ending }
 import ./scatter { Scatter }
 import ./separation
@@ -9,6 +9,7 @@ import ./symmetric { Sum, Symmetric }
 pub type Peak {
   pub readonly point: List<F64>,
   pub readonly log_likelihood: F64,
+  information: Symmetric,
   // The indexes of the numbers that are neither held nor at a limit, and the inverse of their
   // information. That's their covariance, if the menus are independent and have no factors.
   moving: List<Size>,
@@ -55,22 +56,31 @@ pub fn maximize(sample: Sample, start: [F64], free: [Size]) -> Peak fails Obstac
 
   Climb { point, moving, here, .. } = take best
   factor = here.information.select(moving).factor() else panic("a peak is curved every way")
-  Peak { point, log_likelihood: here.log_likelihood, moving, inverse: factor.inverse() }
+  Evaluation { log_likelihood, information, .. } = take here
+  Peak { point, log_likelihood, information, moving, inverse: factor.inverse() }
 }
 
-// Returns the same peak, with standard errors that take only people as independent. `person_of` has
-// a number below `person_count` for each menu.
-pub fn Peak.for_people(self, sample: Sample, person_of: [Size], person_count: Size) -> Peak {
-  if person_count <= max(@moving.size, 1) { return Peak { ..self, moving: [] } }
+// Returns the same peak as a survey reports it. Its log-likelihood is for factors that average 1,
+// and its standard errors take only people as independent. `person_of` has a number below
+// `person_count` for each menu.
+pub fn Peak.for_survey(self, sample: Sample, person_of: [Size], person_count: Size) -> Peak {
+  if person_count == 0 { return self }
+
+  log_likelihood = @log_likelihood * (F64(person_of.size) / sample.total_factor())
+
+  // At a peak that's exactly at a limit, the factors' rounding decides whether it's pressed there.
+  moving = @moving.filter(k => k < sample.width or @point[k] < 1.0)
+  if person_count <= max(moving.size, 1) { return Peak { ..self, log_likelihood, moving: [] } }
 
   correction = (F64(person_count) / F64(person_count - 1)).sqrt()
   scores = sample.scores(@point, person_of, person_count)
-  var scatter = Scatter.new(@moving.size)
+  var scatter = Scatter.new(moving.size)
   for person in 0..person_count {
-    scatter.add(@moving.map(k => correction * scores[person * @point.size + k]))
+    scatter.add(moving.map(k => correction * scores[person * @point.size + k]))
   }
 
-  Peak { ..self, scatter }
+  factor = @information.select(moving).factor() else panic("a peak is curved every way")
+  Peak { ..self, log_likelihood, moving, inverse: factor.inverse(), scatter }
 }
 
 // Returns the standard error of a weighted sum of the point's numbers, if any of them was
