@@ -107,10 +107,11 @@ fn Design.model_at(self, point: [F64]) -> Model fails ModelError {
   )
 }
 
-// Packs the available options of sound records, with a factor for each record.
-fn Design.sample(self, records: [read Record], factors: [F64]) -> Sample fails ModelError {
+// Packs the available options of sound records, with a factor for each if they're a survey's.
+fn Design.sample(self, records: [read Record], factors: [F64]?) -> Sample fails ModelError {
   nest_of = index_members(@nests)
-  var sample = Sample.new(@width(), @nests.size), values = List<F64>(), nests = List<Size?>()
+  var sample = Sample.new(@width(), @nests.size, is_survey: factors is not none)
+  var values = List<F64>(), nests = List<Size?>()
   for at, record in records {
     values.clear()
     nests.clear()
@@ -125,7 +126,7 @@ fn Design.sample(self, records: [read Record], factors: [F64]) -> Sample fails M
     }
 
     chosen = record.options[..record.chosen].count(option => option.is_available)
-    sample.add(values, nests, chosen, factors[at])
+    sample.add(values, nests, chosen, factors.map(all => all[at]) else 1.0)
   }
 
   sample

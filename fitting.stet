@@ -114,7 +114,7 @@ fn estimate(design: Design, records: [Record]) -> Fit fails FitError | ModelErro
   claim if succeeds and design.can_hold() { result.keeps(design.held) }
   claim if succeeds { result.model.follows(design) }
 
-  var sample = design.sample(records.map(record => record), List.filled(records.size, 1.0))
+  var sample = design.sample(records.map(record => record), factors: none)
   (peak, units) = find_peak(design, edit sample)
   Fit.at(peak, units, design)
 }
@@ -134,7 +134,10 @@ fn find_peak(design: Design, edit sample: Sample) -> (search.Peak, List<F64>)
     sample.is_in_range(k) and (start[k] / units[k]).is_near(given[k], 1e-15 * given[k].abs())
   })
 
-  peak = search.maximize(sample, start, free) catch obstacle { fail explain(obstacle, parameters) }
+  peak = search.maximize(sample, start, free) catch obstacle {
+    fail explain(search.confirm(obstacle, sample, start, free), parameters)
+  }
+
   check_range(parameters, k => (peak.point[k] / units[k]).is_finite())
   (peak, units)
 }

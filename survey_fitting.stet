@@ -42,7 +42,8 @@ fn estimate_survey(design: Design, responses: [Response]) -> Fit fails FitError 
   scaled = factors.averaging_one(counted.map(response => response.factor)).map(one => one * mean)
   var sample = design.sample(counted.map(response => response.record), scaled)
   (peak, units) = find_peak(design, edit sample)
-  Fit.at(peak.for_survey(sample, person_of, person_count), units, design)
+  reported = peak.for_survey(sample, person_of, person_count) else fail FitError.not_converged
+  Fit.at(reported, units, design)
 }
 
 fn Response.counts(self) -> Bool {

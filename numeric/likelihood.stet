@@ -14,6 +14,8 @@ import ./symmetric { Sum, Symmetric, add_scaled, carry }
 pub type Sample {
   pub readonly width: Size,
   pub readonly nest_count: Size,
+  // Only a survey's menus have factors other than 1.
+  pub readonly is_survey: Bool,
   pub readonly row_count: Size = 0,
   values: List<F64> = [],
   groups: List<Group> = [],
@@ -33,6 +35,13 @@ pub data Evaluation { log_likelihood: F64, gradient: List<F64>, information: Sym
 // those that could have been, and is singular just when some change of the point alters no share.
 pub type Information = observed | expected
 
+pub data Scores {
+  // The gradient of each person's part of the log-likelihood, end to end.
+  by_person: List<F64>,
+  // The sum of the magnitudes of the menus' gradients, which says how much their own sum rounds.
+  gross: List<F64>,
+}
+
 data Derivatives { gradient: List<F64>, information: Sum }
 
 // Working space that's reused from menu to menu.
@@ -46,7 +55,9 @@ data Scratch {
   deviation: List<F64>,
 }
 
-pub fn Sample.new(width: Size, nest_count: Size) -> Sample { Sample { width, nest_count } }
+pub fn Sample.new(width: Size, nest_count: Size, is_survey: Bool = false) -> Sample {
+  Sample { width, nest_count, is_survey }
+}
 
 // Adds a menu, given its options' values end to end, the nest of each, and the chosen one's index.
 pub fn Sample.add(edit self, values: [F64], nests: [Size?], chosen: Size, factor: F64 = 1.0) {
@@ -70,9 +81,24 @@ pub fn Sample.add(edit self, values: [F64], nests: [Size?], chosen: Size, factor
   @menus.push(Menu { start: first_group, end: @groups.size, factor })
 }
 
-pub fn Sample.has_factors(self) -> Bool { @menus.any(menu => menu.factor != 1.0) }
+pub fn Sample.without_factors(self) -> Sample {
+  Sample { ..self, is_survey: false, menus: @menus.map(menu => Menu { ..menu, factor: 1.0 }) }
+}
 
 pub fn Sample.total_factor(self) -> F64 { math.sum_of(@menus, menu => menu.factor) }
+
+// Returns how close to a log-likelihood another has to be to tie with it. In a survey, all that the
+// light records have to say may be less than the usual margin, so only rounding makes a tie.
+pub fn Sample.tie_margin(self, usual: F64, log_likelihood: F64) -> F64 {
+  if @is_survey { min(usual, 2e-15 * (@total_factor() + log_likelihood.abs())) } else { usual }
+}
+
+// Whether all the menus that depend on a dissimilarity come to under a ten-millionth of another.
+pub fn Sample.is_faint(self, k: Size) -> Bool {
+  own = @menus.filter(menu => @groups[menu.start..menu.end].any(group => group.nest == k - @width))
+  total = own.sum(menu => menu.factor)
+  @menus.any(menu => total < 1e-7 * menu.factor)
+}
 
 // Calls `visit` with each row, and the factor of its menu.
 pub fn Sample.visit_rows(self, visit: fn([F64], F64)) {
@@ -110,7 +136,7 @@ pub fn Sample.rescale(edit self, column: Size) -> F64 {
 
 // A row counts by its factor, so that dividing a menu's among copies doesn't change the path.
 fn Sample.median_magnitude(self, column: Size) -> F64? {
-  if @has_factors() {
+  if @is_survey {
     var counted = List<(F64, F64)>()
     @visit_rows((row, factor) => {
       if row[column] != 0.0 { counted.push((row[column].abs(), factor)) }
@@ -153,15 +179,14 @@ pub fn Sample.evaluate(self, point: [F64], kind: Information = :observed) -> Eva
   Evaluation { log_likelihood: log_likelihood.value(), gradient, information }
 }
 
-// Returns the gradient of each person's part of the log-likelihood, end to end. `person_of` has a
-// number below `person_count` for each menu.
-pub fn Sample.scores(self, point: [F64], person_of: [Size], person_count: Size) -> List<F64> {
+// `person_of` has a number below `person_count` for each menu.
+pub fn Sample.scores(self, point: [F64], person_of: [Size], person_count: Size) -> Scores {
   require point.size == @width + @nest_count, person_of.size == @menus.size
 
   zeros = List.filled(point.size, 0.0)
   var own = Derivatives { gradient: zeros, information: Sum.new(point.size) }
   var scratch = Scratch { mean: zeros, deviation: zeros }
-  var scores = List.filled(person_count * point.size, 0.0)
+  var scores = Scores { by_person: List.filled(person_count * point.size, 0.0), gross: zeros }
   for at, menu in @menus {
     groups = @groups[menu.start..menu.end]
     own.gradient.fill(0.0)
@@ -170,7 +195,8 @@ pub fn Sample.scores(self, point: [F64], person_of: [Size], person_count: Size) 
     @add_within_nests(groups, menu.factor, point, :observed, edit scratch, edit own)
 
     start = person_of[at] * point.size
-    add_scaled(edit scores[start..start + point.size], own.gradient, 1.0)
+    add_scaled(edit scores.by_person[start..start + point.size], own.gradient, 1.0)
+    for k, slope in own.gradient { scores.gross[k] += slope.abs() }
   }
 
   scores

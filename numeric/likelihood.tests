@@ -43,7 +43,7 @@ test "the derivatives match finite differences" (seed: u16) {
 }
 
 test "a menu with a factor counts as that many copies of it" (seed: u16) {
-  var rng = random.new(seed), expanded = Sample.new(2, 2), copied = Sample.new(2, 2)
+  var rng = random.new(seed), expanded = Sample.new(2, 2, true), copied = Sample.new(2, 2)
   for _ in 0..4 {
     nests = List.filled_by(rng.between(1, 7), _ => nest_choices[rng.below(3)])
     values = List.filled_by(2 * nests.size, _ => rng.normal())
@@ -80,5 +80,7 @@ test "a person's score is the gradient of their own menus" (seed: u16) {
 
   point = random_point(edit rng)
   expected = own.flat_map(part => part.evaluate(point).gradient)
-  for at, score in sample.scores(point, person_of, 3) { expect score.is_near(expected[at], 1e-10) }
+  for at, score in sample.scores(point, person_of, 3).by_person {
+    expect score.is_near(expected[at], 1e-10)
+  }
 }

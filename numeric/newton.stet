@@ -101,7 +101,8 @@ fn Climber.has_collapsed(self, k: Size, is_level: Bool) -> Bool {
 
   var point = @point
   point[k] = least_dissimilarity
-  @sample.evaluate(point).log_likelihood >= @here.log_likelihood - @rounding()
+  margin = @sample.tie_margin(@rounding(), @here.log_likelihood)
+  @sample.evaluate(point).log_likelihood >= @here.log_likelihood - margin
 }
 
 // A nested model's likelihood isn't concave, so the information may need a ridge before its step

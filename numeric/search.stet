@@ -50,6 +50,9 @@ pub fn maximize(sample: Sample, start: [F64], free: [Size]) -> Peak fails Obstac
 
   if free.size > weights.size {
     check_distinct(sample.evaluate(best.point, :expected).information.dependent(free))
+
+    // Peaks and collapses are told apart by their heights, where a faint nest wouldn't show.
+    if sample.is_survey and free.any(k => k >= sample.width and sample.is_faint(k)) { fail :stuck }
     best = climb_nests(sample, best.point, free)
     check_peak(best.ending)
   }
@@ -60,27 +63,48 @@ pub fn maximize(sample: Sample, start: [F64], free: [Size]) -> Peak fails Obstac
   Peak { point, log_likelihood, information, moving, inverse: factor.inverse() }
 }
 
+// Factors can't make numbers confounded or unbounded, but far apart they can make it look so, or
+// hide it. So a survey's obstacle is checked against the same menus without them.
+pub fn confirm(take obstacle: Obstacle, sample: Sample, start: [F64], free: [Size]) -> Obstacle {
+  if not sample.is_survey or obstacle is not :confounded(_) | :stuck { return obstacle }
+
+  _ = maximize(sample.without_factors(), start, free) catch plain {
+    return if plain is :confounded(_) | :unbounded(_) { plain } else { :stuck }
+  }
+
+  :stuck
+}
+
 // Returns the same peak as a survey reports it. Its log-likelihood is for factors that average 1,
 // and its standard errors take only people as independent. `person_of` has a number below
-// `person_count` for each menu.
-pub fn Peak.for_survey(self, sample: Sample, person_of: [Size], person_count: Size) -> Peak {
+// `person_count` for each menu. Returns none if rounding could have put the peak where it is.
+pub fn Peak.for_survey(self, sample: Sample, person_of: [Size], person_count: Size) -> Peak? {
   if person_count == 0 { return self }
 
   log_likelihood = @log_likelihood * (F64(person_of.size) / sample.total_factor())
 
   // At a peak that's exactly at a limit, the factors' rounding decides whether it's pressed there.
   moving = @moving.filter(k => k < sample.width or @point[k] < 1.0)
+  scores = sample.scores(@point, person_of, person_count)
+  if not moving.all(k => @is_settled(k, scores.gross[k])) { return none }
   if person_count <= max(moving.size, 1) { return Peak { ..self, log_likelihood, moving: [] } }
 
   correction = (F64(person_count) / F64(person_count - 1)).sqrt()
-  scores = sample.scores(@point, person_of, person_count)
   var scatter = Scatter.new(moving.size)
   for person in 0..person_count {
-    scatter.add(moving.map(k => correction * scores[person * @point.size + k]))
+    scatter.add(moving.map(k => correction * scores.by_person[person * @point.size + k]))
   }
 
-  factor = @information.select(moving).factor() else panic("a peak is curved every way")
+  factor = try @information.select(moving).factor()
   Peak { ..self, log_likelihood, moving, inverse: factor.inverse(), scatter }
+}
+
+// Heavy records can make light ones all but impossible. Then those have slopes but no curvature,
+// and if the slopes cancel, any point looks like a peak. So their rounding mustn't be able to move
+// this number by a millionth. Nor may its information be so small that its terms lost digits.
+fn Peak.is_settled(self, k: Size, gross: F64) -> Bool {
+  information = @information.at(k, k)
+  information > 1e-280 and F64.epsilon() * gross <= 1e-6 * information * (1.0 + @point[k].abs())
 }
 
 // Returns the standard error of a weighted sum of the point's numbers, if any of them was
@@ -111,13 +135,13 @@ fn climb_nests(sample: Sample, start: [F64], free: [Size]) -> Climb {
   for nest in free.filter(k => k >= sample.width) {
     var point = copy best.point
     point[nest] = if point[nest] > 0.02 { point[nest] / 20.0 } else { 1.0 }
-    best = higher(best, restart(sample, point, free))
+    best = higher(sample, best, restart(sample, point, free))
   }
 
   // The likelihood can also dip on the way to zero, and then rise above any peak.
   var near_zero = copy start
   for k in free { near_zero[k] /= 1000.0 }
-  higher(best, restart(sample, near_zero, free))
+  higher(sample, best, restart(sample, near_zero, free))
 }
 
 // Fits the weights to a point's dissimilarities before letting those move.
@@ -128,8 +152,11 @@ fn restart(sample: Sample, point: [F64], free: [Size]) -> Climb {
   newton.climb(sample, newton.climb(sample, point, weights).point, free)
 }
 
-fn higher(take best: Climb, take other: Climb) -> Climb {
-  if other.here.log_likelihood > best.here.log_likelihood + 1e-6 { other } else { best }
+fn higher(sample: Sample, take best: Climb, take other: Climb) -> Climb {
+  // A climb that got stuck explains nothing, so it always needs a clear lead.
+  height = best.here.log_likelihood
+  margin = if other.ending is :stuck { 1e-6 } else { sample.tie_margin(1e-6, height) }
+  if other.here.log_likelihood > height + margin { other } else { best }
 }
 
 fn check_peak(ending: Ending) fails Obstacle {
