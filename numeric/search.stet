@@ -49,7 +49,7 @@ pub fn maximize(sample: Sample, start: [F64], free: [Size]) -> Peak fails Obstac
   check_peak(best.ending)
 
   if free.size > weights.size {
-    check_distinct(sample.evaluate(best.point, :expected).information.dependent(free))
+    check_distinct(confounded_with_nests(sample, best.point, free))
 
     // Peaks and collapses are told apart by their heights, where a faint nest wouldn't show.
     if sample.is_survey and free.any(k => k >= sample.width and sample.is_faint(k)) { fail :stuck }
@@ -170,6 +170,18 @@ fn check_peak(ending: Ending) fails Obstacle {
 
 fn check_distinct(confounded: [Size]) fails Obstacle {
   if not confounded.is_empty() { fail :confounded(confounded) }
+}
+
+// This takes the point that's best with the dissimilarities standing still. A survey's heavy
+// records can push that so far out that any nest looks confounded, so it has to look so without
+// factors too.
+fn confounded_with_nests(sample: Sample, point: [F64], free: [Size]) -> List<Size> {
+  suspects = sample.evaluate(point, :expected).information.dependent(free)
+  if suspects.is_empty() or not sample.is_survey { return suspects }
+
+  plain = sample.without_factors()
+  top = newton.climb(plain, point, free.filter(k => k < sample.width))
+  plain.evaluate(top.point, :expected).information.dependent(free)
 }
 
 // Scaling a row doesn't change which columns are dependent, but it changes what rounding hides. As

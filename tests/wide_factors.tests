@@ -1,6 +1,6 @@
 // Surveys whose factors are far apart, so that light records could get lost beside heavy ones.
 
-import choices { Design, FitError, Option, Record, Response }
+import choices { Design, FitError, Nest, Option, Record, Response }
 import random
 import ./survey
 import ./survey_rules { expect_near, nested, ordinary_outcome, outcome, tiny_records, to_record }
@@ -99,4 +99,31 @@ test "an attribute that's a sum of others is confounded at any factors" {
 
   expect choices.fit_survey(design, responses) fails FitError.confounded(all)
     and all == design.parameters()[..3]
+}
+
+// With the nest left out, heavy records can be predicted so surely that they say nothing of it.
+test "at a million to one, a nest that the records can settle is given its climb" {
+  seed = each(0..300)
+  var rng = random.new(seed)
+  responses =
+    tiny_records(seed).map(record => Response { record, factor: [1.0, 1e6][rng.below(2)] })
+  failure = outcome(nested, responses).failure()
+
+  // One of these is flat to the last digit, so its climbs end at different weights of one height.
+  if seed == 264 {
+    expect failure == :not_converged
+  } else {
+    expect failure is none | some(:unbounded(_) | :collapsed(_))
+  }
+}
+
+test "a nest of everything is confounded at any factors" {
+  records = survey.draw(1, 50)
+  everything = Nest { name: "all", members: ["car", "taxi", "bus", "train", "walk"] }
+  design = Design { attributes: ["minutes", "dollars"], nests: [everything] }
+  ratio = each(1.0, 3.0, 1e6)
+  responses =
+    List.filled_by(50, at => Response { record: records[at], factor: [1.0, ratio][at % 2] })
+  expect choices.fit_survey(design, responses) fails FitError.confounded(all)
+    and all == design.parameters()
 }
