@@ -1,6 +1,6 @@
 // Tiny surveys, which are full of ties and of reasons to have no answer.
 
-import choices { Design, FitError, Nest, Option, Record }
+import choices { Design, FitError, Nest, Option, Record, Response }
 
 type Place = Int where 0 <= it < 3
 data Drawn<T> { values: [(T, T); 3], chosen: Place, closed: Place }
@@ -96,4 +96,23 @@ test "an option that nobody chose is unbounded at any prices" (
   }
 
   panic("a constant that has no bound was fitted")
+}
+
+test "any floats and factors give a failure or a sound survey fit" (
+  drawn: List<(Drawn<F64>, F64, Place?)>,
+  tame: List<(Drawn<Place>, F64, Place?)>,
+  is_nested: Bool,
+) {
+  wild = drawn.map(((one, factor, person)) => (to_record(one, value => value), factor, person))
+  plain = tame.map(((one, factor, person)) => (to_record(one, value => F64(value)), factor, person))
+  responses = each(wild, plain).map(((record, factor, person)) => {
+    Response { record, factor: factor.abs(), respondent: person.map(number => "{number}") }
+  })
+
+  design = Design { attributes: ["x", "y"], nests: if is_nested { [pair] } else { [] } }
+  fit = choices.fit_survey(design, responses) catch FitError(_) { return }
+  expect -F64(responses.size) * 3.0.ln() - 1e-9 <= fit.log_likelihood <= 0.0
+  for _, found in fit.estimates {
+    if found.standard_error is some(error) { expect error >= 0.0 }
+  }
 }

@@ -1,7 +1,8 @@
 // The nested logit formula as Train gives it (Discrete Choice Methods with Simulation, 4.2), with
 // no care for speed or overflow. It reads a model's lists, and calls nothing of the package's.
 
-import choices { Model, Option, Record }
+import choices { Model, ModelError, Option, Record, Response }
+import math
 
 fn utility(model: Model, option: Option) -> F64 {
   var total = 0.0
@@ -29,4 +30,72 @@ pub fn shares(model: Model, menu: [Option]) -> List<F64> {
 
 pub fn log_likelihood(model: Model, records: [Record]) -> F64 {
   records.sum(record => shares(model, record.options)[record.chosen].ln())
+}
+
+// A survey's covariance as its ticket words it, with derivatives by finite differences. Only the
+// numbers at `moving` vary, and `model_at` makes a model of them all.
+pub fn covariance(
+  responses: [Response],
+  point: [F64],
+  moving: [Size],
+  model_at: fn([F64]) -> Model fails ModelError,
+) -> List<List<F64>> {
+  counting = responses.filter(one => {
+    one.factor > 0.0 and one.record.options.count(option => option.is_available) >= 2
+  })
+
+  people = counting
+      .filter(one => one.respondent is not none)
+      .group_by(one => one.respondent)
+      .values()
+    + counting.filter(one => one.respondent is none).map(one => List.filled(1, one))
+
+  scores = people.map(own => moving.map(k => slope(own, point, k, model_at)))
+  inverse = inverted(moving.map(i => moving.map(j => {
+    below = slope(counting, nudged(point, i, -nudge), j, model_at)
+    (below - slope(counting, nudged(point, i, nudge), j, model_at)) / (2.0 * nudge)
+  })))
+
+  count = F64(people.size)
+  inverse.map(left => inverse.map(right => {
+    count / (count - 1.0) * scores.sum(score => math.dot(left, score) * math.dot(score, right))
+  }))
+}
+
+pub fn survey_sum(model: Model, responses: [Response]) -> F64 {
+  responses.sum(one => one.factor * log_likelihood(model, [one.record]))
+}
+
+const nudge = 2e-5
+
+fn nudged(point: [F64], k: Size, amount: F64) -> List<F64> {
+  List.filled_by(point.size, at => point[at] + if at == k { amount } else { 0.0 })
+}
+
+pub fn slope(
+  responses: [Response],
+  point: [F64],
+  k: Size,
+  model_at: fn([F64]) -> Model fails ModelError,
+) -> F64 {
+  above = survey_sum(model_at(nudged(point, k, nudge)), responses)
+  (above - survey_sum(model_at(nudged(point, k, -nudge)), responses)) / (2.0 * nudge)
+}
+
+// Gauss-Jordan elimination, for a positive definite matrix.
+fn inverted(matrix: [List<F64>]) -> List<List<F64>> {
+  size = matrix.size
+  var rows = List.filled_by(size, i => matrix[i] + List.filled_by(size, j => F64(Int(i == j))))
+  for i in 0..size {
+    pivot = rows[i].map(value => value / rows[i][i])
+    rows = List.filled_by(size, j => {
+      if j == i {
+        pivot
+      } else {
+        List.filled_by(2 * size, k => rows[j][k] - rows[j][i] * pivot[k])
+      }
+    })
+  }
+
+  rows.map(row => copy row[size..])
 }
