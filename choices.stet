@@ -3,4 +3,4 @@
 
 pub module
 
-part menu, model, records, responses, design, fitting, survey_fitting, estimates
+part menu, model, records, responses, design, fitting, survey_fitting, expansion, estimates

@@ -70,9 +70,13 @@ fn Record.flaw(self, attribute_count: Size) -> Flaw? {
   claim (result is some(:chose_unavailable)) == @chose_unavailable()
   claim if result is some(flaw) { @has_flaw(flaw, attribute_count) }
 
-  chosen = @options.get(@chosen) else return :chose_unlisted
-  if not chosen.is_available { return :chose_unavailable }
+  if @choice_flaw() is some(flaw) { return flaw }
   :bad_attributes(try @options.find_where(option => option.is_malformed(attribute_count)))
+}
+
+fn Record.choice_flaw(self) -> Flaw? {
+  chosen = @options.get(@chosen) else return :chose_unlisted
+  if chosen.is_available { none } else { :chose_unavailable }
 }
 
 // Whether two options that are available together have different values of an attribute.

@@ -10,3 +10,18 @@ pub fn averaging_one(factors: [F64]) -> List<F64> {
   mean = math.exact_sum(relative) / F64(relative.size)
   relative.map(factor => factor / mean)
 }
+
+// A sum of positive factors, which may be too large for a float. It's `scaled` times 2^exponent.
+pub type Sum { scaled: F64, exponent: Int }
+
+pub fn Sum.of(factors: [F64]) -> Sum {
+  (_, exponent) = (factors.max() else panic("a sum has a factor")).frexp()
+  Sum { scaled: math.exact_sum(factors.map(factor => factor.ldexp(-exponent))), exponent }
+}
+
+// Returns factor / sum * total. The exponents are kept apart, so that nothing overflows or
+// underflows on the way.
+pub fn Sum.portion(self, factor: F64, total: F64) -> F64 {
+  (part, whole) = (factor.frexp(), total.frexp())
+  (part.0 / @scaled * whole.0).ldexp(part.1 - @exponent + whole.1)
+}
