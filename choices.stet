@@ -3,4 +3,13 @@
 
 pub module
 
-part menu, model, records, responses, design, fitting, survey_fitting, expansion, estimates
+part menu
+part model
+part segments
+part records
+part responses
+part design
+part fitting
+part survey_fitting
+part expansion
+part estimates

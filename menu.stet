@@ -25,13 +25,14 @@ pub MenuError is Shown {
 }
 
 // Why a population has no shares. The number is a menu's index.
-pub type MarketError = no_menus | bad_menu(Int, MenuError)
+pub type MarketError = no_menus | bad_menu(Int, MenuError) | bad_factor(Int)
 
 pub MarketError is Shown {
   fn text(self) -> Text {
     match self {
       :no_menus => "there are no menus"
       :bad_menu(index, reason) => "menu {index}: {reason}"
+      :bad_factor(index) => "menu {index} needs a factor that's finite and not negative"
     }
   }
 }

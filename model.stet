@@ -163,6 +163,7 @@ pub fn Model.shares(self, menu: [Option]) -> List<F64> fails MenuError {
 // Returns the share of a population that's expected to choose each name, given each person's menu.
 // Names are in the order in which they first appear.
 pub fn Model.market_shares(self, menus: [List<Option>]) -> Map<Text, F64> fails MarketError {
+  claim never fails :bad_factor(_)
   claim (fails :no_menus) == menus.is_empty()
   claim (fails :bad_menu(_, _)) == any menu in menus { not @accepts(menu) }
   claim if fails :bad_menu(index, fault) {
@@ -187,6 +188,7 @@ pub fn Model.market_shares(self, menus: [List<Option>]) -> Map<Text, F64> fails 
 // Returns the number of people who are expected to choose each name.
 fn Model.head_counts(self, menus: [List<Option>]) -> Map<Text, Tally> fails MarketError {
   claim never fails :no_menus
+  claim never fails :bad_factor(_)
   claim (fails :bad_menu(_, _)) == any menu in menus { not @accepts(menu) }
   claim if fails :bad_menu(index, fault) {
     0 <= index < menus.size and not @accepts(menus[index]) and @finds_fault(menus[index], fault)

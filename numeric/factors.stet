@@ -2,12 +2,12 @@
 
 import math
 
-// Scales positive factors to average 1. Equal ones become exactly 1.
+// Scales factors so that the positive ones average 1. If those are equal, they become exactly 1.
 pub fn averaging_one(factors: [F64]) -> List<F64> {
   // Their own sum could overflow, or their mean lose digits.
   largest = factors.max() else return []
   relative = factors.map(factor => factor / largest)
-  mean = math.exact_sum(relative) / F64(relative.size)
+  mean = math.exact_sum(relative) / F64(factors.count(factor => factor > 0.0))
   relative.map(factor => factor / mean)
 }
 

@@ -1,7 +1,7 @@
 // Everyone counts in a market of a million people, its shares still sum to one, and a newcomer
 // raises none of them.
 
-import choices { Model, Nest, Option }
+import choices { Model, Nest, Option, Segment }
 
 fn main() {
   closed = Option { name: "ferry", is_available: false }
@@ -20,5 +20,23 @@ fn main() {
   after = model.market_shares(menus)
   for name, share in before {
     if after[name] - share > 1e-15 { panic("a newcomer raised a share") }
+  }
+
+  check_factors(model, menus)
+}
+
+// One menu outweighs the other million together, and they still add up to the last digit or so.
+fn check_factors(model: Model, menus: [List<Option>]) {
+  var segments = menus.map(menu => Segment { menu, factor: 2e-10 })
+  segments.push(Segment { menu: [Option { name: "bike" }] })
+  before = model.expanded_shares(segments)
+  if not before["tram"].is_near(2e-5 / 1.0002, 1e-19) { panic("a share isn't the weighted mean") }
+
+  for edit segment in segments[..900_000] { segment.menu.push(Option { name: "train" }) }
+  after = model.expanded_shares(segments)
+  for name, share in before {
+    if name != "train" and after[name] - share > 1e-15 {
+      panic("a newcomer raised an expanded share")
+    }
   }
 }

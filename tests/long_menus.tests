@@ -1,7 +1,7 @@
 // Menus of up to 10,000 options. Their crowds of like options make roundings pile up, where unlike
 // ones would cancel, and their newcomers draw too little to hide that.
 
-import choices { Model, Nest, Option }
+import choices { Model, Nest, Option, Segment }
 import random
 
 // The first two are each a nest by themselves.
@@ -67,4 +67,17 @@ test "a newcomer to every menu raises no share of a large market by over 1e-15" 
   for name, before in model.market_shares(List.filled(1000, few)) {
     expect market[name] - before <= 1e-15
   }
+}
+
+test "with factors too, a newcomer raises no share of a market by over 1e-15" (seed: u32) {
+  Trial { model, menu, newcomer, .. } = draw(seed)
+  few = [menu[0], menu[menu.size / 2], menu[menu.size - 1]]
+  var rng = random.new(seed)
+  var segments = [Segment { menu, factor: 1e12.pow(rng.float()) }]
+    + List.filled(1000, Segment { menu: few, factor: 1e12.pow(rng.float()) })
+  before = model.expanded_shares(segments)
+
+  for edit segment in segments { segment.menu.insert(0, newcomer) }
+  after = model.expanded_shares(segments)
+  for name, share in before { expect after[name] - share <= 1e-15 }
 }

@@ -60,4 +60,5 @@ test "a bad model, menu or trade-off says what's wrong with it" {
 test "a bad factor is named by its index" {
   expect "{Rejection { index: 3, reason: :bad_factor }}"
     == "record 3 needs a factor that's finite and not negative"
+  expect "{MarketError.bad_factor(1)}" == "menu 1 needs a factor that's finite and not negative"
 }

@@ -1,0 +1,90 @@
+// The shares of a market whose menus each stand for some number of people.
+
+part of choices
+
+import ./numeric/factors
+import ./numeric/proportions
+import ./numeric/tally { Tally }
+
+// A part of a market that faces one menu. Its factor is how many choices it stands for.
+pub data Segment { menu: List<Option>, factor: F64 = 1.0 }
+
+spec fn Segment.lists(self, name: Str) -> Bool {
+  any option in @menu { option.name == name }
+}
+
+spec fn Segment.offers(self, name: Str) -> Bool {
+  @factor > 0.0 and any option in @menu { option.name == name and option.is_available }
+}
+
+spec fn Model.accepts_segment(self, segment: Segment) -> Bool {
+  @accepts(segment.menu) and is_sound_factor(segment.factor)
+}
+
+// Whether a segment has the fault that a failure names.
+spec fn Model.blames(self, segments: [Segment], error: MarketError) -> Bool {
+  match error {
+    :no_menus => every segment in segments { @accepts_segment(segment) and segment.factor == 0.0 }
+    :bad_menu(index, fault) => 0 <= index < segments.size
+      and not @accepts(segments[index].menu)
+      and @finds_fault(segments[index].menu, fault)
+    :bad_factor(index) => 0 <= index < segments.size and not is_sound_factor(segments[index].factor)
+  }
+}
+
+// Returns `market_shares`, with each menu counting by its factor.
+pub fn Model.expanded_shares(self, segments: [Segment]) -> Map<Text, F64> fails MarketError {
+  claim succeeds
+    == ((every segment in segments { @accepts_segment(segment) })
+      and any segment in segments { segment.factor > 0.0 })
+  claim if fails error { @blames(segments, error) }
+  claim if succeeds { proportions.make_a_whole(result.values()) }
+  claim if succeeds {
+    every name: Text {
+      result.has(name) == any segment in segments { segment.lists(name) }
+    }
+  }
+
+  claim if succeeds {
+    every name, share in result {
+      share == 0.0 or any segment in segments { segment.offers(name) }
+    }
+  }
+
+  totals = @expanded_counts(segments)
+  if segments.all(segment => segment.factor == 0.0) { fail :no_menus }
+  proportions.by_name(totals)
+}
+
+// Returns `head_counts`, for factors that average 1. A tally is exact for totals of that size, and
+// would round if a few large factors made the rest tiny.
+fn Model.expanded_counts(self, segments: [Segment]) -> Map<Text, Tally> fails MarketError {
+  claim never fails :no_menus
+  claim succeeds == every segment in segments { @accepts_segment(segment) }
+  claim if fails error { @blames(segments, error) }
+  claim if succeeds {
+    every name: Text {
+      result.has(name) == any segment in segments { segment.lists(name) }
+    }
+  }
+
+  claim if succeeds {
+    every name, count in result {
+      count == Tally {} or any segment in segments { segment.offers(name) }
+    }
+  }
+
+  scaled = factors.averaging_one(segments.map(segment => segment.factor))
+  var totals = Map<Text, Tally>()
+  for index, segment in segments {
+    shares = @shares(segment.menu) catch reason { fail :bad_menu(index, reason) }
+    if is_bad_factor(segment.factor) { fail :bad_factor(index) }
+
+    for at, option in segment.menu {
+      edit total = totals.get_or_insert(option.name, Tally {})
+      if option.is_available and segment.factor > 0.0 { total.add(scaled[index] * shares[at]) }
+    }
+  }
+
+  totals
+}
