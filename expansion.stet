@@ -38,6 +38,33 @@ pub fn expand(responses: [Response], totals: [(Text, F64)]) -> List<Response> fa
     }
   }
 
+  claim if fails :bad_totals(names) {
+    not names.is_empty() and every name: Text { names.has(name) == has_bad_total(name, totals) }
+  }
+
+  claim if fails :no_total(names) {
+    not names.is_empty()
+      and every name: Text { names.has(name) == lacks_total(name, responses, totals) }
+  }
+
+  claim if fails :never_chosen(names) {
+    not names.is_empty()
+      and every name: Text { names.has(name) == lacks_choice(name, responses, totals) }
+  }
+
+  // Only a failure that comes earlier can take the place of one that applies.
+  claim every name: Text {
+    if has_bad_total(name, totals) {
+      fails :rejected(_) | :bad_totals(_)
+    } else if lacks_total(name, responses, totals) {
+      fails :rejected(_) | :bad_totals(_) | :no_total(_)
+    } else if lacks_choice(name, responses, totals) {
+      fails
+    } else {
+      true
+    }
+  }
+
   claim if succeeds {
     result.size == responses.size and every at, before in responses {
       identical(result[at], Response { ..before, factor: result[at].factor })
@@ -73,6 +100,29 @@ spec fn Response.can_expand(self) -> Bool {
     and is_sound_factor(@factor)
 }
 
+spec fn has_bad_total(name: Text, totals: [(Text, F64)]) -> Bool {
+  any j in 0..totals.size {
+    totals[j].0 == name
+      and (not is_sound_factor(totals[j].1) or any i in 0..j { totals[i].0 == name })
+  }
+}
+
+spec fn was_chosen(name: Text, responses: [Response]) -> Bool {
+  any response in responses {
+    response.factor > 0.0
+      and response.can_expand()
+      and response.record.options[response.record.chosen].name == name
+  }
+}
+
+spec fn lacks_total(name: Text, responses: [Response], totals: [(Text, F64)]) -> Bool {
+  was_chosen(name, responses) and every pair in totals { pair.0 != name }
+}
+
+spec fn lacks_choice(name: Text, responses: [Response], totals: [(Text, F64)]) -> Bool {
+  not was_chosen(name, responses) and any pair in totals { pair.0 == name and pair.1 > 0.0 }
+}
+
 // Attributes play no part in an expansion, so their flaws are left for a fit to find.
 fn expansion_rejections(responses: [Response]) -> List<Rejection> {
   var rejected = List<Rejection>()
@@ -88,21 +138,39 @@ fn expansion_rejections(responses: [Response]) -> List<Rejection> {
 }
 
 fn bad_totals(totals: [(Text, F64)]) -> List<Text> {
+  claim every name: Text { result.has(name) == has_bad_total(name, totals) }
+
   var is_bad = Map<Text, Bool>()
-  for (name, total) in totals { is_bad[name] = is_bad.has(name) or is_bad_factor(total) }
+  for at, (name, total) in totals {
+    invariant every other: Text {
+      is_bad.has(other) == any i in 0..at { totals[i].0 == other }
+    }
+
+    invariant every other, bad in is_bad { bad == has_bad_total(other, totals[..at]) }
+
+    is_bad[name] = is_bad.has(name) or is_bad_factor(total)
+  }
+
   is_bad.keys().filter(name => is_bad[name])
 }
 
 // Adds up the positive factors of each name that was chosen with one.
 fn sums_by_choice(responses: [Response]) -> Map<Text, factors.Sum> {
+  proved require every response in responses { response.can_expand() }
+  claim every name: Text { result.has(name) == was_chosen(name, responses) }
+
   var chosen = Map<Text, List<F64>>()
-  for response in responses {
+  for at, response in responses {
+    invariant every name: Text { chosen.has(name) == was_chosen(name, responses[..at]) }
+
     if response.factor > 0.0 {
       chosen.get_or_insert(response.chosen_name(), []).push(response.factor)
     }
   }
 
-  Map.of_pairs(chosen.map((name, own) => (name, factors.Sum.of(own))))
+  var sums = Map<Text, factors.Sum>()
+  for name, own in chosen { sums[name] = factors.Sum.of(own) }
+  sums
 }
 
 fn Response.chosen_name(self) -> Str { @record.options[@record.chosen].name }

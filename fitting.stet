@@ -110,7 +110,13 @@ pub fn fit(design: Design, records: [Record]) -> Fit fails FitError | ModelError
   estimate(design, records)
 }
 
+// Whether a failure is one that's only found once the records and the design have been checked.
+spec fn FitError.is_numeric(self) -> Bool {
+  self is not :no_records | :rejected(_) | :never_differs(_) | :never_listed(_)
+}
+
 fn estimate(design: Design, records: [Record]) -> Fit fails FitError | ModelError {
+  claim if fails FitError(reason) { reason.is_numeric() }
   claim if succeeds and design.can_hold() { result.keeps(design.held) }
   claim if succeeds { result.model.follows(design) }
 
@@ -122,6 +128,8 @@ fn estimate(design: Design, records: [Record]) -> Fit fails FitError | ModelErro
 // Rescales a sample's columns, and returns its peak with the unit of each parameter.
 fn find_peak(design: Design, edit sample: Sample) -> (search.Peak, List<F64>)
     fails FitError | ModelError {
+  claim if fails FitError(reason) { reason.is_numeric() }
+
   units = List.filled_by(sample.width, column => sample.rescale(column))
     + List.filled(sample.nest_count, 1.0)
   parameters = design.parameters()

@@ -8,6 +8,52 @@ import ./numeric/factors
 // take people as independent, and not records. There are none unless the people outnumber the
 // parameters that are estimated.
 pub fn fit_survey(design: Design, responses: [Response]) -> Fit fails FitError | ModelError {
+  spec are_sound = every response in responses { response.is_sound(design.attributes.size) }
+  spec are_absent = every response in responses { response.factor == 0.0 }
+  claim (fails FitError.rejected(_)) == not are_sound
+  claim if fails FitError.rejected(all) {
+    all == survey_rejections(responses, design.attributes.size)
+  }
+
+  claim (fails FitError.no_records) == (are_sound and are_absent)
+  claim every at in 0..design.attributes.size {
+    if are_sound and not are_absent and design.is_hopeless_in(at, responses) {
+      fails FitError.never_differs(names) and names.has(design.attributes[at])
+    }
+  }
+
+  claim if fails FitError.never_differs(names) {
+    not names.is_empty() and every name in names {
+      any at in 0..design.attributes.size {
+        design.attributes[at] == name and design.is_hopeless_in(at, responses)
+      }
+    }
+  }
+
+  claim if fails FitError.never_listed(names) {
+    not names.is_empty()
+      and every name: Text { names.has(name) == design.is_stranger_to(name, responses) }
+  }
+
+  // Only a failure that comes earlier can take the place of `never_listed`.
+  claim every name: Text {
+    if design.is_stranger_to(name, responses) {
+      (fails FitError.never_listed(_))
+        or (fails FitError.no_records)
+        or (fails FitError.rejected(_))
+        or (fails FitError.never_differs(_))
+        or (fails ModelError(_))
+    }
+  }
+
+  claim if succeeds { result.keeps(design.held) }
+  claim if succeeds { result.model.follows(design) }
+
+  // A record that doesn't count has no effect on a fit, since that follows from the others alone.
+  claim if succeeds {
+    identical(result, estimate_survey(design, counting(responses)))
+  }
+
   rejected = survey_rejections(responses, design.attributes.size)
   if not rejected.is_empty() { fail FitError.rejected(rejected) }
   if responses.all(response => response.factor == 0.0) { fail FitError.no_records }
@@ -22,17 +68,29 @@ pub fn fit_survey(design: Design, responses: [Response]) -> Fit fails FitError |
   strangers = design.never_listed(name => responses.any(response => response.record.lists(name)))
   if not strangers.is_empty() { fail FitError.never_listed(strangers) }
 
-  estimate_survey(design, responses)
+  estimate_survey(design, counting(responses))
 }
 
-fn estimate_survey(design: Design, responses: [Response]) -> Fit fails FitError | ModelError {
+// This is `is_hopeless`, for the records that have a positive factor.
+spec fn Design.is_hopeless_in(self, attribute: Size, responses: [Response]) -> Bool {
+  attribute < @attributes.size
+    and (every pair in @held { pair.0 != :weight(@attributes[attribute]) })
+    and every response in responses {
+      response.factor == 0.0 or not response.record.contrasts(attribute)
+    }
+}
+
+// This is `is_stranger`, for records with any factor.
+spec fn Design.is_stranger_to(self, name: Text, responses: [Response]) -> Bool {
+  @relies_on(name) and every response in responses {
+    every option in response.record.options { option.name != name }
+  }
+}
+
+fn estimate_survey(design: Design, counted: [read Response]) -> Fit fails FitError | ModelError {
+  claim if fails FitError(reason) { reason.is_numeric() }
   claim if succeeds and design.can_hold() { result.keeps(design.held) }
   claim if succeeds { result.model.follows(design) }
-
-  var counted = List<read Response>()
-  for response in responses {
-    if response.counts() { counted.push(response) }
-  }
 
   (person_of, person_count) = number_people(counted)
 
@@ -46,8 +104,36 @@ fn estimate_survey(design: Design, responses: [Response]) -> Fit fails FitError 
   Fit.at(reported, units, design)
 }
 
+// Returns the responses that count.
+fn counting(responses: [Response]) -> List<read Response> {
+  claim identical(result, responses.filter(response => response.counts()))
+
+  var counted = List<read Response>()
+  for response in responses {
+    if response.counts() { counted.push(response) }
+  }
+
+  counted
+}
+
 fn Response.counts(self) -> Bool {
   @factor > 0.0 and @record.options.count(option => option.is_available) >= 2
+}
+
+// Wherever it's put, a record with a factor of 0 changes nothing in a fit that succeeds.
+pub proof fn factor_of_zero_changes_no_fit(
+  design: Design,
+  responses: [Response],
+  longer: [Response],
+  at: Size,
+) {
+  require at < longer.size, longer[at].factor == 0.0
+  require identical(responses, longer[..at] + longer[at + 1..])
+
+  claim if fit_survey(design, responses) returns before
+      and fit_survey(design, longer) returns after {
+    identical(before, after)
+  }
 }
 
 // Returns the number of each response's person, and how many people there are.
