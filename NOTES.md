@@ -1,5 +1,8 @@
 # Notes
 
+## Open questions
+- May a survey fail as `not_converged` with factors of a million to one or less? The ticket only allows for more than that. But a few heavy records can leave the likelihood flat to a float's last digit, and then rule 5 asks for a failure and not a number. So it does fail, in about 1 of 350 tiny surveys at a million to one.
+
 ## Rules that must always hold
 1. An option that's unavailable has a share of exactly zero, and has no effect on the others.
 2. A record that chose an unavailable option is never fitted, and I'm told its index. A sound record is never rejected.
@@ -40,5 +43,6 @@ These hold for a survey's fit as for an ordinary one. There, the likelihood and 
 - A factor or a total of -0.0 is 0, and not negative.
 - Respondents' names are compared exactly, and an empty one is a name like any other.
 - In a survey, the median difference that decides what's too extreme counts each record by its factor.
+- A survey fails as `not_converged` if all the records in which a nest's members meet come to under a ten-millionth of the largest factor, unless its dissimilarity is held.
 - Expanding doesn't look at attributes. A record with bad attributes and a bad factor is refused for its factor.
 - A refused expansion gives each name once, in the order in which the totals or the records first have it.

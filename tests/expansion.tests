@@ -1,4 +1,4 @@
-import choices { Design, ExpansionError, Nest, Option, Record, Rejection, Response }
+import choices { Design, ExpansionError, Nest, Option, Record, Rejection, Response, Segment }
 import ./drivers
 
 const menu: List<Option> = ["car", "bus", "train"].map(name => Option { name })
@@ -121,4 +121,23 @@ test "a refused expansion says what's wrong" {
   expect "{ExpansionError.no_total(["bus"])}" == "these options were chosen, but have no total: bus"
   expect "{ExpansionError.never_chosen(["tram"])}"
     == "these options have a total, but nobody chose them: tram"
+}
+
+fn car_or_bus(fare: F64) -> List<Option> {
+  [Option { name: "car", attributes: [5.0] }, Option { name: "bus", attributes: [fare] }]
+}
+
+test "the README's on-board survey predicts the town's shares, and not the survey's" {
+  drives = [("Ann", 1.0, 0), ("Bo", 3.0, 0), ("Bo", 3.0, 0), ("Cy", 3.0, 0)]
+  rides = [("Di", 1.0, 1), ("Di", 1.0, 1), ("Ed", 1.0, 1), ("Flo", 3.0, 1)]
+  responses = (drives[..] + rides).map(((name, fare, chosen)) => {
+    Response { record: Record { options: car_or_bus(fare), chosen }, respondent: Text(name) }
+  })
+
+  town = choices.expand(responses, [("car", 8000.0), ("bus", 2000.0)])
+  model = choices.fit_survey(Design { attributes: ["dollars"], constants: ["bus"] }, town).model
+  today = town.map(one => Segment { menu: one.record.options, factor: one.factor })
+  cheap = today.map(segment => Segment { ..segment, menu: car_or_bus(1.0) })
+  expect model.expanded_shares(today)["bus"].is_near(0.2, 1e-10)
+  expect model.expanded_shares(cheap)["bus"].is_near(1500.0 / 3500.0, 1e-10)
 }
