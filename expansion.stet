@@ -38,6 +38,10 @@ pub fn expand(responses: [Response], totals: [(Text, F64)]) -> List<Response> fa
     }
   }
 
+  claim if fails :rejected(all) {
+    every found in all { 0 <= found.index < responses.size }
+  }
+
   claim if fails :bad_totals(names) {
     not names.is_empty() and every name: Text { names.has(name) == has_bad_total(name, totals) }
   }
