@@ -1,7 +1,7 @@
 # Notes
 
 ## Open questions
-- May a survey fail as `not_converged` with factors of a million to one or less? The ticket only allows for more than that. But a few heavy records can leave the likelihood flat to a float's last digit, and then rule 5 asks for a failure and not a number. So it does fail, in about 1 of 350 tiny surveys at a million to one.
+- Should an attribute be fitted if only its filled values make it differ? Take a person's income, which is the same for every option, with one blank. Typing the mean in would make it differ in that menu, and the ticket says to go on as if it had been typed. But rule 3 says that it can't be estimated, and its weight would rest on nothing that anyone said. So rule 3 wins: it fails as `never_differs`, unless two given values differ in one menu or its weight is held. That also refuses an attribute that's only ever given for one option of each menu.
 
 ## Rules that must always hold
 1. An option that's unavailable has a share of exactly zero, and has no effect on the others.
@@ -16,17 +16,20 @@
 10. A sound record or menu whose factor is 0 changes no estimate, standard error or share.
 11. Multiplying every factor by one positive number changes no fit or share, beyond rounding.
 12. Splitting a named respondent's record into copies that divide its factor changes no estimate or standard error, beyond rounding.
+13. Filling never changes a value that I gave.
+14. A filled value lies between the smallest and the largest of the values that it's the mean of.
+15. A survey with no gaps gets the same fit or failure, whether or not I ask for filling.
 
-These hold for a survey's fit as for an ordinary one. There, the likelihood and the menus are those of the records with a positive factor, but any record can list an option.
+These hold for a survey's fit as for an ordinary one. There, the likelihood and the menus are those of the records with a positive factor, but any record can list an option. With filling, the likelihood is that of the filled records, while rule 3 goes by the values that I gave.
 
 ## Other rules
 - Indexes of records and options count from 0.
-- `fit` reports one kind of failure at a time: rejected records first, then attributes that never differ, then mistakes in the design, then `never_listed`, and last the rest.
+- `fit` reports one kind of failure at a time: rejected records first, then no records, then a survey's gaps that can't be filled, then attributes that never differ, then mistakes in the design, then `never_listed`, and last the rest.
 - `never_listed` gives the members of nests first, and then the options of held constants, in the order of the design's `constants`. A name that's both comes once, among the members. A constant that's held at 0 counts too.
 - An unlisted option's constant that isn't held fails as `no_effect`.
 - An attribute that never differs stops the fit, unless its weight is held. Leaving it out would predict, without a word, that changing it moves nobody.
 - A rejected record stops the fit, so that nothing is dropped unseen.
-- An attribute differs if two available options of one menu have unequal values, however close.
+- An attribute differs if two available options of one menu have unequal values, however close. A gap differs from nothing.
 - An unavailable option's attributes are never read, so they may be missing or NaN.
 - A record with one available option is accepted, and changes nothing. A menu with none has no shares, and is refused.
 - Options of one name may share a menu. They have the same constant and nest, and a market's shares add them up.
@@ -43,6 +46,10 @@ These hold for a survey's fit as for an ordinary one. There, the likelihood and 
 - A factor or a total of -0.0 is 0, and not negative.
 - Respondents' names are compared exactly, and an empty one is a name like any other.
 - In a survey, the median difference that decides what's too extreme counts each record by its factor.
+- A survey whose likelihood is too flat for floats may fail as `not_converged`, whatever its factors.
 - A survey fails as `not_converged` if all the records in which a nest's members meet come to under a ten-millionth of the largest factor, unless its dissimilarity is held.
 - Expanding doesn't look at attributes. A record with bad attributes and a bad factor is refused for its factor.
 - A refused expansion gives each name once, in the order in which the totals or the records first have it.
+- A gap is filled, or fails the fit, even if its attribute's weight is held.
+- Options of one name in one menu each add their value to a mean, with the record's whole factor.
+- Within a record, gaps come in the order of its options, and then of their attributes.
