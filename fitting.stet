@@ -59,7 +59,7 @@ pub fn fit(design: Design, records: [Record]) -> Fit fails FitError | ModelError
     }
   }
 
-  spec are_sound = every record in records { record.is_sound(design.attributes.size) }
+  spec are_sound = every record in records { record.is_sound(design.attributes.size, :reject) }
   claim (fails FitError.rejected(_)) == not are_sound
   claim if fails FitError.rejected(all) { all == rejections(records, design.attributes.size) }
   claim every at in 0..design.attributes.size {

@@ -11,6 +11,10 @@ pub data Option {
   is_available: Bool = true,
 }
 
+// What to do with a gap, which is a NaN attribute of an available option. Only a survey's fit can
+// fill them.
+pub type Gaps = reject | fill
+
 // Why a menu has no shares. Each number is an option's index in the menu.
 pub type MenuError = nothing_available | bad_attributes(Int) | utility_overflows(Int)
 
@@ -49,14 +53,18 @@ spec fn is_on_offer(name: Str, menus: [List<Option>]) -> Bool {
   }
 }
 
-spec fn Option.is_sound(self, attribute_count: Int) -> Bool {
+spec fn Option.is_sound(self, attribute_count: Int, gaps: Gaps) -> Bool {
   if @is_available {
-    @attributes.size == attribute_count and every x in @attributes { x.is_finite() }
+    @attributes.size == attribute_count
+      and every x in @attributes { x.is_finite() or (x.is_nan() and gaps is :fill) }
   }
 }
 
-fn Option.is_malformed(self, attribute_count: Size) -> Bool {
-  @is_available and (@attributes.size != attribute_count or @attributes.any(x => not x.is_finite()))
+fn Option.is_malformed(self, attribute_count: Size, gaps: Gaps = :reject) -> Bool {
+  if not @is_available { return false }
+
+  @attributes.size != attribute_count
+    or @attributes.any(x => not x.is_finite() and (gaps is :reject or not x.is_nan()))
 }
 
 fn check_menu(menu: [Option], attribute_count: Size) fails MenuError {

@@ -106,7 +106,7 @@ pub fn Model.new(
 spec fn Model.accepts(self, menu: [Option]) -> Bool {
   (any option in menu { option.is_available }) and every option in menu {
     if option.is_available {
-      option.is_sound(@weights.size) and @utility(option).is_finite()
+      option.is_sound(@weights.size, :reject) and @utility(option).is_finite()
     }
   }
 }
@@ -114,7 +114,7 @@ spec fn Model.accepts(self, menu: [Option]) -> Bool {
 spec fn Model.finds_fault(self, menu: [Option], fault: MenuError) -> Bool {
   match fault {
     :nothing_available => every option in menu { not option.is_available }
-    :bad_attributes(at) => 0 <= at < menu.size and not menu[at].is_sound(@weights.size)
+    :bad_attributes(at) => 0 <= at < menu.size and not menu[at].is_sound(@weights.size, :reject)
     :utility_overflows(at) =>
       0 <= at < menu.size and menu[at].is_available and not @utility(menu[at]).is_finite()
   }

@@ -27,17 +27,18 @@ spec fn Record.chose_unavailable(self) -> Bool {
   0 <= @chosen < @options.size and not @options[@chosen].is_available
 }
 
-spec fn Record.is_sound(self, attribute_count: Int) -> Bool {
+spec fn Record.is_sound(self, attribute_count: Int, gaps: Gaps) -> Bool {
   0 <= @chosen < @options.size
     and @options[@chosen].is_available
-    and every option in @options { option.is_sound(attribute_count) }
+    and every option in @options { option.is_sound(attribute_count, gaps) }
 }
 
-spec fn Record.has_flaw(self, flaw: Flaw, attribute_count: Int) -> Bool {
+spec fn Record.has_flaw(self, flaw: Flaw, attribute_count: Int, gaps: Gaps) -> Bool {
   match flaw {
     :chose_unavailable => @chose_unavailable()
     :chose_unlisted => @chosen < 0 or @chosen >= @options.size
-    :bad_attributes(at) => 0 <= at < @options.size and not @options[at].is_sound(attribute_count)
+    :bad_attributes(at) =>
+      0 <= at < @options.size and not @options[at].is_sound(attribute_count, gaps)
     :bad_factor => false
   }
 }
@@ -45,13 +46,14 @@ spec fn Record.has_flaw(self, flaw: Flaw, attribute_count: Int) -> Bool {
 // Lists the records that can't be fitted, in order.
 pub fn rejections(records: [Record], attribute_count: Size) -> List<Rejection> {
   claim every index in 0..records.size {
-    records[index].is_sound(attribute_count) or any found in result { found.index == index }
+    records[index].is_sound(attribute_count, :reject)
+      or any found in result { found.index == index }
   }
 
   claim every found in result {
     0 <= found.index < records.size
-      and not records[found.index].is_sound(attribute_count)
-      and records[found.index].has_flaw(found.reason, attribute_count)
+      and not records[found.index].is_sound(attribute_count, :reject)
+      and records[found.index].has_flaw(found.reason, attribute_count, :reject)
       and (found.reason is :chose_unavailable) == records[found.index].chose_unavailable()
   }
 
@@ -65,13 +67,13 @@ pub fn rejections(records: [Record], attribute_count: Size) -> List<Rejection> {
   rejected
 }
 
-fn Record.flaw(self, attribute_count: Size) -> Flaw? {
-  claim (result is none) == @is_sound(attribute_count)
+fn Record.flaw(self, attribute_count: Size, gaps: Gaps = :reject) -> Flaw? {
+  claim (result is none) == @is_sound(attribute_count, gaps)
   claim (result is some(:chose_unavailable)) == @chose_unavailable()
-  claim if result is some(flaw) { @has_flaw(flaw, attribute_count) }
+  claim if result is some(flaw) { @has_flaw(flaw, attribute_count, gaps) }
 
   if @choice_flaw() is some(flaw) { return flaw }
-  :bad_attributes(try @options.find_where(option => option.is_malformed(attribute_count)))
+  :bad_attributes(try @options.find_where(option => option.is_malformed(attribute_count, gaps)))
 }
 
 fn Record.choice_flaw(self) -> Flaw? {

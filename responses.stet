@@ -15,46 +15,52 @@ spec fn is_sound_factor(factor: F64) -> Bool { factor.is_finite() and not factor
 
 fn is_bad_factor(factor: F64) -> Bool { not 0.0 <= factor <= F64.max_value() }
 
-spec fn Response.is_sound(self, attribute_count: Int) -> Bool {
-  @record.is_sound(attribute_count) and is_sound_factor(@factor)
+spec fn Response.is_sound(self, attribute_count: Int, gaps: Gaps) -> Bool {
+  @record.is_sound(attribute_count, gaps) and is_sound_factor(@factor)
 }
 
 // Lists the records of a survey that can't be fitted, in order.
-pub fn survey_rejections(responses: [Response], attribute_count: Size) -> List<Rejection> {
+pub fn survey_rejections(
+  responses: [Response],
+  attribute_count: Size,
+  gaps: Gaps = :reject,
+) -> List<Rejection> {
   claim every index in 0..responses.size {
-    responses[index].is_sound(attribute_count) or any found in result { found.index == index }
+    responses[index].is_sound(attribute_count, gaps) or any found in result { found.index == index }
   }
 
   claim every found in result {
     0 <= found.index < responses.size
-      and not responses[found.index].is_sound(attribute_count)
-      and responses[found.index].has_first_flaw(found.reason, attribute_count)
+      and not responses[found.index].is_sound(attribute_count, gaps)
+      and responses[found.index].has_first_flaw(found.reason, attribute_count, gaps)
   }
 
   claim every at in 1..result.size { result[at - 1].index < result[at].index }
 
   var rejected = List<Rejection>()
   for index, response in responses {
-    if response.flaw(attribute_count) is some(reason) { rejected.push(Rejection { index, reason }) }
+    if response.flaw(attribute_count, gaps) is some(reason) {
+      rejected.push(Rejection { index, reason })
+    }
   }
 
   rejected
 }
 
 // Whether a response has this flaw, and none that comes before it.
-spec fn Response.has_first_flaw(self, flaw: Flaw, attribute_count: Int) -> Bool {
+spec fn Response.has_first_flaw(self, flaw: Flaw, attribute_count: Int, gaps: Gaps) -> Bool {
   (flaw is :chose_unavailable) == @record.chose_unavailable()
     and if flaw is :bad_factor {
-      @record.is_sound(attribute_count) and not is_sound_factor(@factor)
+      @record.is_sound(attribute_count, gaps) and not is_sound_factor(@factor)
     } else {
-      @record.has_flaw(flaw, attribute_count)
+      @record.has_flaw(flaw, attribute_count, gaps)
     }
 }
 
-fn Response.flaw(self, attribute_count: Size) -> Flaw? {
-  claim (result is none) == @is_sound(attribute_count)
-  claim if result is some(flaw) { @has_first_flaw(flaw, attribute_count) }
+fn Response.flaw(self, attribute_count: Size, gaps: Gaps) -> Flaw? {
+  claim (result is none) == @is_sound(attribute_count, gaps)
+  claim if result is some(flaw) { @has_first_flaw(flaw, attribute_count, gaps) }
 
-  if @record.flaw(attribute_count) is some(flaw) { return flaw }
+  if @record.flaw(attribute_count, gaps) is some(flaw) { return flaw }
   if is_bad_factor(@factor) { :bad_factor } else { none }
 }

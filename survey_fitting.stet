@@ -8,7 +8,10 @@ import ./numeric/factors
 // take people as independent, and not records. There are none unless the people outnumber the
 // parameters that are estimated.
 pub fn fit_survey(design: Design, responses: [Response]) -> Fit fails FitError | ModelError {
-  spec are_sound = every response in responses { response.is_sound(design.attributes.size) }
+  spec are_sound = every response in responses {
+    response.is_sound(design.attributes.size, :reject)
+  }
+
   spec are_absent = every response in responses { response.factor == 0.0 }
   claim (fails FitError.rejected(_)) == not are_sound
   claim if fails FitError.rejected(all) {

@@ -27,3 +27,13 @@ pub fn flawed() -> List<Response> {
   with_factors([1.0, -1.0, 1.0, F64.nan(), 1.0, 1.0])
     + [0.0, -2.0].map(factor => Response { record: closed, factor })
 }
+
+// Every record has a gap, and records 1 to 4 each have a flaw as well.
+pub fn flawed_with_gaps() -> List<Response> {
+  var responses = with_factors([1.0, 1.0, 1.0, -1.0, 1.0, 1.0])
+  for edit response in responses { response.record.options[0].attributes[0] = F64.nan() }
+  responses[1].record.options[1].attributes[1] = F64.infinity()
+  responses[2].record.options[0].is_available = false
+  responses[4].record.options[1].attributes.truncate(1)
+  responses
+}

@@ -50,3 +50,21 @@ test "a factor is bad just if it's negative or isn't finite, and old flaws come 
   expect choices.survey_rejections([response], 3)
     == [Rejection { index: 0, reason: :bad_attributes(0) }]
 }
+
+test "with filling, a gap is no flaw, and hides none" {
+  expect choices.survey_rejections(drivers.flawed_with_gaps(), 2, gaps: :fill) == [
+    Rejection { index: 1, reason: :bad_attributes(1) },
+    Rejection { index: 2, reason: :chose_unavailable },
+    Rejection { index: 3, reason: :bad_factor },
+    Rejection { index: 4, reason: :bad_attributes(1) },
+  ]
+
+  expect choices.survey_rejections(drivers.flawed_with_gaps(), 2).size == 6
+}
+
+test "a gap excuses no other flaw of its own option" {
+  attributes: List<F64> = each([F64.nan(), -F64.infinity()], [F64.nan()], [F64.nan(), 1.0, 1.0])
+  record = Record { options: [Option { name: "car", attributes }], chosen: 0 }
+  expect choices.survey_rejections([Response { record, factor: each(0.0, 1.0) }], 2, gaps: :fill)
+    == [Rejection { index: 0, reason: :bad_attributes(0) }]
+}
