@@ -8,6 +8,7 @@ part model
 part segments
 part records
 part responses
+part gaps
 part design
 part fitting
 part survey_fitting

@@ -25,6 +25,8 @@ pub type Fit {
   // These are in the order of `Design.parameters`.
   pub readonly estimates: Map<Parameter, Estimate>,
   pub readonly log_likelihood: F64,
+  // The values that a survey's gaps were filled with, in the order of their first gaps.
+  pub readonly filled: Map<Field, F64> = Map(),
   // Each of the peak's numbers is a parameter times its unit. Variances are kept that way, since
   // they could overflow in the caller's units.
   peak: search.Peak,

@@ -8,7 +8,9 @@ pub type FitError =
   | no_records
   // These are all the records that can't be fitted.
   | rejected(List<Rejection>)
-  // These attributes never differ among the available options of any menu.
+  // These have gaps to fill, but no record that counts gives them a value.
+  | unfillable(List<Field>)
+  // These attributes never differ among the available options of any menu, leaving gaps aside.
   | never_differs(List<Text>)
   // No record lists these members of nests, or these options whose constants are held. If one is
   // misspelled, the real option would go without its nest or its constant unnoticed.
@@ -36,6 +38,8 @@ pub FitError is Shown {
         shown = all.first_items(3).map(rejection => "{rejection}").join("; ")
         if all.size > 3 { "{shown}; and {all.size - 3} more" } else { shown }
       }
+      :unfillable(fields) =>
+        "no value is given to fill the gaps in {fields.map(field => "{field}").join(", ")}"
       :never_differs(names) =>
         "impossible to estimate what never differs within any menu: {names.join(", ")}"
       :never_listed(names) => "these options are in no record: {names.join(", ")}"
@@ -112,7 +116,7 @@ pub fn fit(design: Design, records: [Record]) -> Fit fails FitError | ModelError
 
 // Whether a failure is one that's only found once the records and the design have been checked.
 spec fn FitError.is_numeric(self) -> Bool {
-  self is not :no_records | :rejected(_) | :never_differs(_) | :never_listed(_)
+  self is not :no_records | :rejected(_) | :unfillable(_) | :never_differs(_) | :never_listed(_)
 }
 
 fn estimate(design: Design, records: [Record]) -> Fit fails FitError | ModelError {

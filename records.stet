@@ -81,23 +81,31 @@ fn Record.choice_flaw(self) -> Flaw? {
   if chosen.is_available { none } else { :chose_unavailable }
 }
 
-// Whether two options that are available together have different values of an attribute.
+// Whether two options that are available together are given different values of an attribute.
 spec fn Record.contrasts(self, attribute: Size) -> Bool {
   any a in @options {
     any b in @options {
       a.is_available
         and b.is_available
-        and a.attributes.get(attribute) != b.attributes.get(attribute)
+        and a.attributes.get(attribute) is some(x)
+        and b.attributes.get(attribute) is some(y)
+        and x < y
     }
   }
 }
 
-// Whether an attribute differs among the available options of a sound record.
+// Whether an attribute differs among the available options of a sound record. A gap differs from
+// nothing, since a difference that only filling made would give a weight that rests on no answer.
 fn Record.differs_in(self, attribute: Size) -> Bool {
-  claim if @options[@chosen].is_available { result == @contrasts(attribute) }
+  claim result == @contrasts(attribute)
 
-  value = @options[@chosen].attributes[attribute]
-  @options.any(option => option.is_available and option.attributes[attribute] != value)
+  first = @options.first_where(option => option.gives(attribute)) else return false
+  value = first.attributes[attribute]
+  @options.any(option => option.gives(attribute) and option.attributes[attribute] != value)
+}
+
+fn Option.gives(self, attribute: Size) -> Bool {
+  @is_available and not @attributes[attribute].is_nan()
 }
 
 fn Record.lists(self, name: Str) -> Bool { @options.any(option => option.name == name) }

@@ -6,22 +6,22 @@ import ./numeric/factors
 
 // Maximizes the sum of each factor times the log of its choice's probability. The standard errors
 // take people as independent, and not records. There are none unless the people outnumber the
-// parameters that are estimated.
-pub fn fit_survey(design: Design, responses: [Response]) -> Fit fails FitError | ModelError {
-  spec are_sound = every response in responses {
-    response.is_sound(design.attributes.size, :reject)
-  }
+// parameters that are estimated. They take any gaps that are filled as known.
+pub fn fit_survey(design: Design, responses: [Response], gaps: Gaps = :reject) -> Fit
+    fails FitError | ModelError {
+  spec are_sound = every response in responses { response.is_sound(design.attributes.size, gaps) }
 
   spec are_absent = every response in responses { response.factor == 0.0 }
   claim (fails FitError.rejected(_)) == not are_sound
   claim if fails FitError.rejected(all) {
-    all == survey_rejections(responses, design.attributes.size)
+    all == survey_rejections(responses, design.attributes.size, gaps)
   }
 
   claim (fails FitError.no_records) == (are_sound and are_absent)
   claim every at in 0..design.attributes.size {
     if are_sound and not are_absent and design.is_hopeless_in(at, responses) {
-      fails FitError.never_differs(names) and names.has(design.attributes[at])
+      (fails FitError.never_differs(names) and names.has(design.attributes[at]))
+        or (gaps is :fill and fails FitError.unfillable(_))
     }
   }
 
@@ -44,6 +44,7 @@ pub fn fit_survey(design: Design, responses: [Response]) -> Fit fails FitError |
       (fails FitError.never_listed(_))
         or (fails FitError.no_records)
         or (fails FitError.rejected(_))
+        or (gaps is :fill and fails FitError.unfillable(_))
         or (fails FitError.never_differs(_))
         or (fails ModelError(_))
     }
@@ -54,13 +55,15 @@ pub fn fit_survey(design: Design, responses: [Response]) -> Fit fails FitError |
 
   // A record that doesn't count has no effect on a fit, since that follows from the others alone.
   claim if succeeds {
-    identical(result, estimate_survey(design, counting(responses)))
+    identical(result, estimate_survey(design, counting(responses), result.filled))
   }
 
-  rejected = survey_rejections(responses, design.attributes.size)
+  rejected = survey_rejections(responses, design.attributes.size, gaps)
   if not rejected.is_empty() { fail FitError.rejected(rejected) }
   if responses.all(response => response.factor == 0.0) { fail FitError.no_records }
 
+  counted = counting(responses)
+  filled = if gaps is :fill { fillings(design.attributes, counted) } else { Map() }
   hopeless = design.never_differing(at => {
     responses.any(response => response.factor > 0.0 and response.record.differs_in(at))
   })
@@ -71,7 +74,7 @@ pub fn fit_survey(design: Design, responses: [Response]) -> Fit fails FitError |
   strangers = design.never_listed(name => responses.any(response => response.record.lists(name)))
   if not strangers.is_empty() { fail FitError.never_listed(strangers) }
 
-  estimate_survey(design, counting(responses))
+  estimate_survey(design, counted, filled)
 }
 
 // This is `is_hopeless`, for the records that have a positive factor.
@@ -90,7 +93,8 @@ spec fn Design.is_stranger_to(self, name: Text, responses: [Response]) -> Bool {
   }
 }
 
-fn estimate_survey(design: Design, counted: [read Response]) -> Fit fails FitError | ModelError {
+fn estimate_survey(design: Design, counted: [read Response], take filled: Map<Field, F64>) -> Fit
+    fails FitError | ModelError {
   claim if fails FitError(reason) { reason.is_numeric() }
   claim if succeeds and design.can_hold() { result.keeps(design.held) }
   claim if succeeds { result.model.follows(design) }
@@ -101,10 +105,16 @@ fn estimate_survey(design: Design, counted: [read Response]) -> Fit fails FitErr
   // of records, so they're made to total the number of people.
   mean = F64(person_count) / F64(counted.size)
   scaled = factors.averaging_one(counted.map(response => response.factor)).map(one => one * mean)
-  var sample = design.sample(counted.map(response => response.record), scaled)
+  var sample = if filled.is_empty() {
+    design.sample(counted.map(response => response.record), scaled)
+  } else {
+    records = counted.map(response => response.record.filled_with(filled, design.attributes))
+    design.sample(records.map(record => record), scaled)
+  }
+
   (peak, units) = find_peak(design, edit sample)
   reported = peak.for_survey(sample, person_of, person_count) else fail FitError.not_converged
-  Fit.at(reported, units, design)
+  Fit { ..Fit.at(reported, units, design), filled }
 }
 
 // Returns the responses that count.

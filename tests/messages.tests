@@ -19,6 +19,9 @@ test "a long list of rejected records is cut short, and counted" {
 
 test "each other reason for no fit has its own words" {
   expect "{FitError.no_records}" == "there are no records"
+  fields = ["minutes", "dollars"].map(attribute => choices.Field { option: "ferry", attribute })
+  expect "{FitError.unfillable(fields)}"
+    == "no value is given to fill the gaps in the minutes of ferry, the dollars of ferry"
   expect "{FitError.never_listed(["txai", "buss"])}" == "these options are in no record: txai, buss"
   expect "{FitError.no_effect([:constant("Car")])}"
     == "no menu's shares depend on the constant of Car"

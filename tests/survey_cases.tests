@@ -5,10 +5,10 @@ import ./drivers
 
 fn fit(responses: [Response]) -> Fit { choices.fit_survey(drivers.design, responses) }
 
-fn weights(found: Fit) -> List<Text> { found.model.weights.map(pair => pair.1.to_fixed(6)) }
+pub fn weights(found: Fit) -> List<Text> { found.model.weights.map(pair => pair.1.to_fixed(6)) }
 
 // The last is the error of a minute's worth.
-fn errors(found: Fit) -> List<Text> {
+pub fn errors(found: Fit) -> List<Text> {
   (found.estimates.values() + [found.trade_off("minutes", "dollars")]).map(
     estimate => estimate.standard_error.map(error => error.to_fixed(5)) else "none"
   )
