@@ -116,3 +116,26 @@ test "any floats and factors give a failure or a sound survey fit" (
     if found.standard_error is some(error) { expect error >= 0.0 }
   }
 }
+
+test "any floats, gaps and factors give a failure or a sound filled fit" (
+  drawn: List<(Drawn<F64?>, F64)>,
+) {
+  responses = drawn
+    .map(((one, factor)) => {
+      record = to_record(one, value => value else F64.nan())
+      Response { record, factor: factor.abs() }
+    })
+    .filter(one => choices.survey_rejections([one], 2, gaps: :fill).is_empty())
+
+  fit = choices.fit_survey(
+    Design { attributes: ["x", "y"] },
+    responses,
+    gaps: :fill,
+  ) catch FitError(reason) {
+    expect reason is not :rejected(_)
+    return
+  }
+
+  expect -F64(responses.size) * 3.0.ln() - 1e-9 <= fit.log_likelihood <= 0.0
+  expect fit.filled.values().all(value => value.is_finite())
+}

@@ -1,7 +1,7 @@
 // The rules that must hold of every survey. Tiny ones test them hardest, since they're full of
 // ties, rival peaks and reasons to have no answer.
 
-import choices { Design, Fit, FitError, Nest, Option, Record, Response }
+import choices { Design, Fit, FitError, Gaps, Nest, Option, Record, Response }
 import random
 import ./survey
 
@@ -36,8 +36,10 @@ fn tiny_survey(seed: Int) -> List<Response> {
 
 pub type Outcome = fitted(Fit) | refused(FitError)
 
-pub fn outcome(design: Design, responses: [Response]) -> Outcome {
-  :fitted(choices.fit_survey(design, responses) catch FitError(reason) { return :refused(reason) })
+pub fn outcome(design: Design, responses: [Response], gaps: Gaps = :reject) -> Outcome {
+  :fitted(choices.fit_survey(design, responses, gaps) catch FitError(reason) {
+    return :refused(reason)
+  })
 }
 
 pub fn ordinary_outcome(design: Design, records: [Record]) -> Outcome {
@@ -64,7 +66,7 @@ pub fn expect_near(found: [F64], expected: [F64], tolerance: F64) {
   }
 }
 
-fn expect_alike(found: Outcome, expected: Outcome, tolerance: F64) {
+pub fn expect_alike(found: Outcome, expected: Outcome, tolerance: F64) {
   expect found.failure() == expected.failure()
   expect_near(found.values() + found.errors(), expected.values() + expected.errors(), tolerance)
 }
