@@ -11,22 +11,116 @@ pub Field is Shown {
   fn text(self) -> Text { "the {@attribute} of {@option}" }
 }
 
-// An available option's attributes, with the factor of its record.
-data Offer { attributes: [F64], factor: F64 }
+// An available option, with the factor of its record.
+data Offer { name: Str, attributes: [F64], factor: F64 }
 
-// Returns the value for each field that has a gap in these records, in the order of the first gaps.
-fn fillings(attributes: [Text], counted: [read Response]) -> Map<Field, F64> fails FitError {
-  var filled = Map<Field, F64>()
-  places = find_gaps(counted)
-  if places.is_empty() { return filled }
+// Whether an offer is this option of this record.
+spec fn Offer.is_from(self, response: Response, option: Option) -> Bool {
+  option.is_available
+    and @name == option.name
+    and identical(@attributes, option.attributes)
+    and identical(@factor, response.factor)
+}
 
-  offers = offers_by_name(counted)
-  var unfillable = Set<Field>()
-  for (name, at) in places {
+fn offers_in(responses: [read Response]) -> List<Offer> {
+  claim every offer in result {
+    any response in responses {
+      any option in response.record.options { offer.is_from(response, option) }
+    }
+  }
+
+  claim every response in responses {
+    every option in response.record.options {
+      not option.is_available or any offer in result { offer.is_from(response, option) }
+    }
+  }
+
+  var offers = List<Offer>()
+  for response in responses {
+    for option in response.record.options {
+      if not option.is_available { continue }
+      offers.push(Offer {
+        name: option.name,
+        attributes: option.attributes,
+        factor: response.factor,
+      })
+    }
+  }
+
+  offers
+}
+
+// Whether an option of this name has a value of an attribute that passes a test.
+spec fn has_value(offers: [Offer], name: Str, at: Int, passes: fn(F64) -> Bool) -> Bool {
+  any offer in offers {
+    offer.name == name and offer.attributes.get(at) is some(x) and passes(x)
+  }
+}
+
+spec fn has_gap(offers: [Offer], name: Str, at: Int) -> Bool {
+  has_value(offers, name, at, x => x.is_nan())
+}
+
+spec fn is_unfillable(offers: [Offer], name: Str, at: Int) -> Bool {
+  has_gap(offers, name, at) and not has_value(offers, name, at, x => not x.is_nan())
+}
+
+// Whether a field has a gap, and a value lies between two that were given for it.
+spec fn Field.can_take(self, value: F64, attributes: [Text], offers: [Offer]) -> Bool {
+  any at in 0..attributes.size {
+    attributes[at] == @attribute
+      and has_gap(offers, @option, at)
+      and has_value(offers, @option, at, x => x <= value)
+      and has_value(offers, @option, at, x => x >= value)
+  }
+}
+
+spec fn Field.lacks_values(self, attributes: [Text], offers: [Offer]) -> Bool {
+  any at in 0..attributes.size {
+    attributes[at] == @attribute and is_unfillable(offers, @option, at)
+  }
+}
+
+// Returns the value for each field that has a gap, in the order of the first gaps.
+fn fillings(attributes: [Text], offers: [Offer]) -> Map<Field, F64> fails FitError {
+  claim if fails reason { reason is :unfillable(_) }
+  claim every field: Field {
+    if field.lacks_values(attributes, offers) { fails }
+  }
+
+  claim if fails :unfillable(fields) {
+    not fields.is_empty()
+      and every field: Field { fields.has(field) == field.lacks_values(attributes, offers) }
+  }
+
+  claim if succeeds {
+    every field, value in result { field.can_take(value, attributes, offers) }
+  }
+
+  claim if every offer in offers {
+    every x in offer.attributes { not x.is_nan() }
+  } {
+    succeeds and identical(result, Map<Field, F64>())
+  }
+
+  places = find_gaps(offers)
+  if places.is_empty() { return Map() }
+
+  by_name = offers.group_by(offer => offer.name)
+  var filled = Map<Field, F64>(), unfillable = Set<Field>()
+  for done, (name, at) in places {
+    invariant every field, value in filled { field.can_take(value, attributes, offers) }
+    invariant every field in unfillable { field.lacks_values(attributes, offers) }
+    invariant every place in places[..done] {
+      place.1 < attributes.size
+        and if is_unfillable(offers, place.0, place.1) {
+          unfillable.has(Field { option: place.0, attribute: attributes[place.1] })
+        }
+    }
+
     field = Field { option: name, attribute: attributes[at] }
-    given = offers[name]
-      .filter(offer => not offer.attributes[at].is_nan())
-      .map(offer => (offer.attributes[at], offer.factor))
+    given = given_values(by_name[name], at)
+    prove given.is_empty() == is_unfillable(offers, name, at)
     if given.is_empty() { unfillable.add(field) } else { filled[field] = mean.weighted(given) }
   }
 
@@ -34,35 +128,51 @@ fn fillings(attributes: [Text], counted: [read Response]) -> Map<Field, F64> fai
   filled
 }
 
-// Returns the option's name and the attribute's index for each gap.
-fn find_gaps(responses: [read Response]) -> Set<(Text, Size)> {
+// Returns each option name and attribute index that has a gap.
+fn find_gaps(offers: [Offer]) -> List<(Text, Size)> {
+  claim every place: (Text, Size) { result.has(place) == has_gap(offers, place.0, place.1) }
+
   var places = Set<(Text, Size)>()
-  for response in responses {
-    for option in response.record.options {
-      if not option.is_available { continue }
-      for at, value in option.attributes {
-        if value.is_nan() { places.add((option.name, at)) }
+  for done, offer in offers {
+    invariant every place: (Text, Size) {
+      places.has(place) == has_gap(offers[..done], place.0, place.1)
+    }
+
+    for at, value in offer.attributes {
+      invariant every place: (Text, Size) {
+        places.has(place)
+          == (has_gap(offers[..done], place.0, place.1)
+            or (place.0 == offer.name and place.1 < at and offer.attributes[place.1].is_nan()))
       }
+
+      if value.is_nan() { places.add((offer.name, at)) }
     }
   }
 
-  places
+  places.keys()
 }
 
-fn offers_by_name(responses: [read Response]) -> Map<Text, List<Offer>> {
-  var offers = Map<Text, List<Offer>>()
-  for response in responses {
-    for option in response.record.options {
-      if not option.is_available { continue }
-      offer = Offer { attributes: option.attributes, factor: response.factor }
-      offers.get_or_insert(option.name, []).push(offer)
-    }
-  }
-
+// Returns each value that's given for an attribute, with its factor.
+fn given_values(offers: [Offer], at: Size) -> List<(F64, F64)> {
   offers
+    .filter(offer => not offer.attributes[at].is_nan())
+    .map(offer => (offer.attributes[at], offer.factor))
+}
+
+// Whether an option is the same as another, but for the other's gaps.
+spec fn Option.keeps_all_given_in(self, before: Option) -> Bool {
+  @name == before.name
+    and @is_available == before.is_available
+    and @attributes.size == before.attributes.size
+    and every at, x in before.attributes {
+      identical(@attributes[at], x) or (before.is_available and x.is_nan())
+    }
 }
 
 fn Record.filled_with(self, filled: Map<Field, F64>, attributes: [Text]) -> Record {
+  claim result.chosen == @chosen and result.options.size == @options.size
+  claim every at, option in @options { result.options[at].keeps_all_given_in(option) }
+
   Record { ..self, options: @options.map(option => option.filled_with(filled, attributes)) }
 }
 

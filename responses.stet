@@ -36,6 +36,9 @@ pub fn survey_rejections(
   }
 
   claim every at in 1..result.size { result[at - 1].index < result[at].index }
+  claim result == range_list(0, responses.size).filter_map(index => {
+    responses[index].flaw(attribute_count, gaps).map(reason => Rejection { index, reason })
+  })
 
   var rejected = List<Rejection>()
   for index, response in responses {

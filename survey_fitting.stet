@@ -10,7 +10,6 @@ import ./numeric/factors
 pub fn fit_survey(design: Design, responses: [Response], gaps: Gaps = :reject) -> Fit
     fails FitError | ModelError {
   spec are_sound = every response in responses { response.is_sound(design.attributes.size, gaps) }
-
   spec are_absent = every response in responses { response.factor == 0.0 }
   claim (fails FitError.rejected(_)) == not are_sound
   claim if fails FitError.rejected(all) {
@@ -53,6 +52,31 @@ pub fn fit_survey(design: Design, responses: [Response], gaps: Gaps = :reject) -
   claim if succeeds { result.keeps(design.held) }
   claim if succeeds { result.model.follows(design) }
 
+  spec offers = offers_in(counting(responses))
+  claim if succeeds and gaps is :reject { result.filled.is_empty() }
+  claim if succeeds and gaps is :fill {
+    identical(result.filled, fillings(design.attributes, offers))
+  }
+
+  claim if succeeds {
+    every field, value in result.filled { field.can_take(value, design.attributes, offers) }
+  }
+
+  claim every field: Field {
+    if gaps is :fill
+        and are_sound
+        and not are_absent
+        and field.lacks_values(design.attributes, offers) {
+      fails FitError.unfillable(_)
+    }
+  }
+
+  claim if fails FitError.unfillable(fields) {
+    gaps is :fill and not fields.is_empty() and every field: Field {
+      fields.has(field) == field.lacks_values(design.attributes, offers)
+    }
+  }
+
   // A record that doesn't count has no effect on a fit, since that follows from the others alone.
   claim if succeeds {
     identical(result, estimate_survey(design, counting(responses), result.filled))
@@ -63,10 +87,13 @@ pub fn fit_survey(design: Design, responses: [Response], gaps: Gaps = :reject) -
   if responses.all(response => response.factor == 0.0) { fail FitError.no_records }
 
   counted = counting(responses)
-  filled = if gaps is :fill { fillings(design.attributes, counted) } else { Map() }
-  hopeless = design.never_differing(at => {
-    responses.any(response => response.factor > 0.0 and response.record.differs_in(at))
-  })
+  filled = if gaps is :fill { fillings(design.attributes, offers_in(counted)) } else { Map() }
+  hopeless = design.never_differing(at => differs_in_any(responses, at))
+  prove every response in responses { response.factor == 0.0 or response.factor > 0.0 }
+  prove every at in 0..design.attributes.size {
+    design.is_hopeless_in(at, responses)
+      == not (design.holds(:weight(design.attributes[at])) or differs_in_any(responses, at))
+  }
 
   if not hopeless.is_empty() { fail FitError.never_differs(hopeless) }
 
@@ -75,6 +102,15 @@ pub fn fit_survey(design: Design, responses: [Response], gaps: Gaps = :reject) -
   if not strangers.is_empty() { fail FitError.never_listed(strangers) }
 
   estimate_survey(design, counted, filled)
+}
+
+// Whether an attribute differs in a record that has a positive factor.
+fn differs_in_any(responses: [Response], attribute: Size) -> Bool {
+  claim result == any response in responses {
+    response.factor > 0.0 and response.record.contrasts(attribute)
+  }
+
+  responses.any(response => response.factor > 0.0 and response.record.differs_in(attribute))
 }
 
 // This is `is_hopeless`, for the records that have a positive factor.
@@ -98,6 +134,7 @@ fn estimate_survey(design: Design, counted: [read Response], take filled: Map<Fi
   claim if fails FitError(reason) { reason.is_numeric() }
   claim if succeeds and design.can_hold() { result.keeps(design.held) }
   claim if succeeds { result.model.follows(design) }
+  claim if succeeds { identical(result.filled, filled) }
 
   (person_of, person_count) = number_people(counted)
 
@@ -139,13 +176,52 @@ pub proof fn factor_of_zero_changes_no_fit(
   responses: [Response],
   longer: [Response],
   at: Size,
+  gaps: Gaps,
 ) {
   require at < longer.size, longer[at].factor == 0.0
   require identical(responses, longer[..at] + longer[at + 1..])
 
-  claim if fit_survey(design, responses) returns before
-      and fit_survey(design, longer) returns after {
+  claim if fit_survey(design, responses, gaps) returns before
+      and fit_survey(design, longer, gaps) returns after {
     identical(before, after)
+  }
+
+  prove identical(counting(responses), counting(longer))
+}
+
+// With no gaps, the two calls give the same fit or the same failure.
+pub proof fn filling_no_gaps_changes_no_fit(design: Design, responses: [Response]) {
+  require every response in responses {
+    every option in response.record.options {
+      not option.is_available or every x in option.attributes { not x.is_nan() }
+    }
+  }
+
+  claim if fit_survey(design, responses, :reject) returns before
+      and fit_survey(design, responses, :fill) returns after {
+    identical(before, after)
+  }
+
+  claim if fit_survey(design, responses, :reject) fails before
+      and fit_survey(design, responses, :fill) fails after {
+    identical(before, after)
+  }
+
+  claim every one: Gaps {
+    every other: Gaps {
+      not (fit_survey(design, responses, one) returns _
+        and fit_survey(design, responses, other) fails _)
+    }
+  }
+
+  prove every response in responses {
+    response.flaw(design.attributes.size, :fill) == response.flaw(design.attributes.size, :reject)
+  }
+
+  prove survey_rejections(responses, design.attributes.size, :fill)
+    == survey_rejections(responses, design.attributes.size, :reject)
+  prove every offer in offers_in(counting(responses)) {
+    every x in offer.attributes { not x.is_nan() }
   }
 }
 
