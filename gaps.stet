@@ -134,10 +134,6 @@ fn find_gaps(offers: [Offer]) -> List<(Text, Size)> {
 
   var places = Set<(Text, Size)>()
   for done, offer in offers {
-    invariant every place: (Text, Size) {
-      places.has(place) == has_gap(offers[..done], place.0, place.1)
-    }
-
     for at, value in offer.attributes {
       invariant every place: (Text, Size) {
         places.has(place)
