@@ -88,13 +88,7 @@ pub fn fit_survey(design: Design, responses: [Response], gaps: Gaps = :reject) -
 
   counted = counting(responses)
   filled = if gaps is :fill { fillings(design.attributes, offers_in(counted)) } else { Map() }
-  hopeless = design.never_differing(at => differs_in_any(responses, at))
-  prove every response in responses { response.factor == 0.0 or response.factor > 0.0 }
-  prove every at in 0..design.attributes.size {
-    design.is_hopeless_in(at, responses)
-      == not (design.holds(:weight(design.attributes[at])) or differs_in_any(responses, at))
-  }
-
+  hopeless = design.never_differing_in(responses)
   if not hopeless.is_empty() { fail FitError.never_differs(hopeless) }
 
   design.check()
@@ -104,13 +98,20 @@ pub fn fit_survey(design: Design, responses: [Response], gaps: Gaps = :reject) -
   estimate_survey(design, counted, filled)
 }
 
-// Whether an attribute differs in a record that has a positive factor.
-fn differs_in_any(responses: [Response], attribute: Size) -> Bool {
-  claim result == any response in responses {
-    response.factor > 0.0 and response.record.contrasts(attribute)
+// This is `never_differing`, for the records that have a positive factor.
+fn Design.never_differing_in(self, responses: [Response]) -> List<Text> {
+  proved require every response in responses { is_sound_factor(response.factor) }
+  claim every at in 0..@attributes.size {
+    if @is_hopeless_in(at, responses) { result.has(@attributes[at]) }
   }
 
-  responses.any(response => response.factor > 0.0 and response.record.differs_in(attribute))
+  claim every name in result {
+    any at in 0..@attributes.size { @attributes[at] == name and @is_hopeless_in(at, responses) }
+  }
+
+  @never_differing(at => {
+    responses.any(response => response.factor > 0.0 and response.record.differs_in(at))
+  })
 }
 
 // This is `is_hopeless`, for the records that have a positive factor.
