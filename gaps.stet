@@ -97,11 +97,11 @@ fn fillings(attributes: [Text], offers: [Offer]) -> Map<Field, F64> fails FitErr
     every field, value in result { field.can_take(value, attributes, offers) }
   }
 
-  claim if every offer in offers {
+  spec are_whole = every offer in offers {
     every x in offer.attributes { not x.is_nan() }
-  } {
-    succeeds and identical(result, Map<Field, F64>())
   }
+
+  claim if are_whole { succeeds and identical(result, Map<Field, F64>()) }
 
   places = find_gaps(offers)
   if places.is_empty() { return Map() }

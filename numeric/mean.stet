@@ -2,8 +2,9 @@
 
 import math
 
-// Takes finite values of any size, each with a positive amount. It's good to the last digit, since
-// a mean that should tie with another value could otherwise pass for a difference.
+// Takes finite values of any size, each with a positive amount. A mean that should tie with
+// another value mustn't pass for a difference, so it's good to the last digit, unless products
+// cancel to under 1e-290 of the largest.
 pub fn weighted(counted: [(F64, F64)]) -> F64 {
   require not counted.is_empty()
 
