@@ -32,6 +32,18 @@ pub fn log_likelihood(model: Model, records: [Record]) -> F64 {
   records.sum(record => shares(model, record.options)[record.chosen].ln())
 }
 
+// Each person's records that count. A record with no name, or the empty one, is a person by itself.
+pub fn people_in(responses: [Response]) -> List<List<Response>> {
+  counting = responses.filter(one => {
+    one.factor > 0.0 and one.record.options.count(option => option.is_available) >= 2
+  })
+
+  counting.filter(is_named).group_by(one => one.respondent).values()
+    + counting.filter(one => not is_named(one)).map(one => List.filled(1, one))
+}
+
+fn is_named(one: Response) -> Bool { one.respondent is some(name) and name != "" }
+
 // A survey's covariance as its ticket words it, with derivatives by finite differences. Only the
 // numbers at `moving` vary, and `model_at` makes a model of them all.
 pub fn covariance(
@@ -40,16 +52,8 @@ pub fn covariance(
   moving: [Size],
   model_at: fn([F64]) -> Model fails ModelError,
 ) -> List<List<F64>> {
-  counting = responses.filter(one => {
-    one.factor > 0.0 and one.record.options.count(option => option.is_available) >= 2
-  })
-
-  people = counting
-      .filter(one => one.respondent is not none)
-      .group_by(one => one.respondent)
-      .values()
-    + counting.filter(one => one.respondent is none).map(one => List.filled(1, one))
-
+  people = people_in(responses)
+  counting = people.flat_map(own => own)
   scores = people.map(own => moving.map(k => slope(own, point, k, model_at)))
   inverse = inverted(moving.map(i => moving.map(j => {
     below = slope(counting, nudged(point, i, -nudge), j, model_at)
