@@ -44,7 +44,7 @@ These hold for a survey's fit as for an ordinary one. There, the likelihood and 
 - A record with an old flaw and a bad factor is rejected once, for the old flaw. Likewise, a market names the first menu that's at fault, and its options before its factor.
 - A flawed record or menu is refused even if every factor is 0.
 - A factor or a total of -0.0 is 0, and not negative.
-- Respondents' names are compared exactly, and an empty one is a name like any other.
+- Respondents' names are compared exactly, so a single space is a name, though the empty one isn't.
 - In a survey, the median difference that decides what's too extreme counts each record by its factor.
 - A survey whose likelihood is too flat for floats may fail as `not_converged`, whatever its factors.
 - A survey fails as `not_converged` if all the records in which a nest's members meet come to under a ten-millionth of the largest factor, unless its dissimilarity is held.

@@ -7,8 +7,14 @@ pub data Response {
   record: Record,
   // The expansion factor, which is how many choices the record stands for.
   factor: F64 = 1.0,
-  // Records that name the same respondent are one person's. One that names none is a person too.
+  // Records that name the same respondent are one person's. One with no name, or with the empty
+  // one, is a person by itself.
   respondent: Text? = none,
+}
+
+// A file's blank cell gives the empty name, so that's the same as none.
+fn Response.name(self) -> Str? {
+  if @respondent is some(name) and not name.is_empty() { name } else { none }
 }
 
 spec fn is_sound_factor(factor: F64) -> Bool { factor.is_finite() and not factor < 0.0 }

@@ -230,7 +230,7 @@ pub proof fn filling_no_gaps_changes_no_fit(design: Design, responses: [Response
 fn number_people(responses: [read Response]) -> (List<Size>, Size) {
   var number_of = Map<Text, Size>(), person_of = List<Size>(), count: Size = 0
   for response in responses {
-    person = if response.respondent is some(name) {
+    person = if response.name() is some(name) {
       number_of.get_or_insert(name, count)
     } else {
       count

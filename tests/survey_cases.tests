@@ -45,7 +45,7 @@ test "factors of any size move the estimates" {
 }
 
 test "a respondent's records are one person's, wherever they come" {
-  found = fit(answered_by(each(["a", "b", "c", "b", "c", "a"], ["", "b", "B", "b", "B", ""])))
+  found = fit(answered_by(each(["a", "b", "c", "b", "c", "a"], [" ", "b", "B", "b", "B", " "])))
   expect weights(found) == ["-0.109861", "-0.549306"]
   expect errors(found) == ["0.47258", "1.52753", "0.31532"]
 }
