@@ -1,0 +1,78 @@
+// A design may name a large catalog of options that few menus have. Wherever the records list
+// those, or if they never do, a fit takes about as long as it does without them.
+
+import choices { Design, FitError, Model, Nest, Option, Record, Response }
+import random
+import ./timing
+
+// What the design says of the catalog's options.
+type Role = members
+
+// Where the records list them.
+type Place = first | last | scattered | nowhere
+
+type Kind = ordinary | survey
+
+const pair = Nest { name: "pair", members: ["a", "b"] }
+const plain = Design { attributes: ["x"], constants: ["a"], nests: [pair] }
+
+fn main() {
+  for size in [1000, 20_000] {
+    catalog = List.filled_by(size, at => "product {at}")
+    for place in Place.all {
+      records = draw(catalog, place)
+      responses = records.map(record => Response { record })
+      for role in Role.all {
+        design = with_catalog(catalog, role)
+        for kind in Kind.all {
+          timing.check_as_fast(
+            "a catalog of {size} ({role}, {place}, {kind})",
+            () => fit(plain, records, responses, kind),
+            () => {
+              fit(design, records, responses, kind) catch FitError(reason) {
+                if place is :nowhere and reason == :never_listed(catalog) { return }
+                fail reason
+              }
+
+              if place is :nowhere { panic("options that no record lists were accepted") }
+            },
+          )
+        }
+      }
+    }
+  }
+}
+
+fn with_catalog(catalog: [Text], role: Role) -> Design {
+  var design = plain
+  match role {
+    :members => design.nests[0].members.extend(catalog)
+  }
+
+  design
+}
+
+// Each of the catalog's options is in one record, and half of them are unavailable there.
+fn draw(catalog: [Text], place: Place) -> List<Record> {
+  truth = Model.new([("x", -1.0)], [("a", 0.3)], [(pair, 0.6)])
+  var rng = random.new(1)
+  var records = List.filled_by(20_000, at => {
+    var options = ["a", "b", "c"].map(name => Option { name, attributes: [rng.normal()] })
+    if place is not :nowhere and catalog.get(at) is some(name) {
+      options.push(Option { name, attributes: [rng.normal()], is_available: rng.chance(0.5) })
+    }
+
+    Record { options, chosen: rng.weighted(truth.shares(options)) else panic("shares sum to one") }
+  })
+
+  if place is :last { records.reverse() }
+  if place is :scattered { rng.shuffle(edit records) }
+  records
+}
+
+fn fit(design: Design, records: [Record], responses: [Response], kind: Kind) {
+  _ = match kind {
+    :ordinary => choices.fit(design, records)
+    :survey => choices.fit_survey(design, responses)
+  }
+}
