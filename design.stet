@@ -89,12 +89,22 @@ spec fn Design.is_stranger(self, name: Text, records: [Record]) -> Bool {
 
 // Returns the members of nests, and then the other options with held constants, that no record
 // lists, even as unavailable.
-fn Design.never_listed(self, is_seen: pure fn(Str) -> Bool) -> List<Text> {
-  claim every name: Text { result.has(name) == (@relies_on(name) and not is_seen(name)) }
+fn Design.never_listed(self, records: [read Record]) -> List<Text> {
+  claim every name: Text {
+    result.has(name) == (@relies_on(name) and every record in records { not record.lists(name) })
+  }
+
+  names = @relied_on()
+  unseen = unlisted(Set.of(names), records)
+  names.filter(name => unseen.has(name))
+}
+
+fn Design.relied_on(self) -> List<Text> {
+  claim every name: Text { result.has(name) == @relies_on(name) }
 
   members = @nests.flat_map(nest => nest.members)
-  held = @constants.filter(name => @holds(:constant(name)) and not members.has(name))
-  (members + held).filter(name => not is_seen(name))
+  nested = Set.of(members)
+  members + @constants.filter(name => @holds(:constant(name)) and not nested.has(name))
 }
 
 fn Design.width(self) -> Size { @attributes.size + @constants.size }

@@ -108,7 +108,7 @@ pub fn fit(design: Design, records: [Record]) -> Fit fails FitError | ModelError
   if not hopeless.is_empty() { fail FitError.never_differs(hopeless) }
 
   design.check()
-  strangers = design.never_listed(name => records.any(record => record.lists(name)))
+  strangers = design.never_listed(records.map(record => record))
   if not strangers.is_empty() { fail FitError.never_listed(strangers) }
 
   estimate(design, records)

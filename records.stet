@@ -108,4 +108,22 @@ fn Option.gives(self, attribute: Size) -> Bool {
   @is_available and not @attributes[attribute].is_nan()
 }
 
-fn Record.lists(self, name: Str) -> Bool { @options.any(option => option.name == name) }
+spec fn Record.lists(self, name: Str) -> Bool {
+  any option in @options { option.name == name }
+}
+
+// Returns those of the names that no record lists. It reads the records once, however many names
+// there are.
+fn unlisted(take names: Set<Text>, records: [read Record]) -> Set<Text> {
+  claim every name: Text {
+    result.has(name)
+      == ((old names).has(name) and every record in records { not record.lists(name) })
+  }
+
+  for record in records {
+    if names.is_empty() { break }
+    for option in record.options { names.swap_remove(option.name) }
+  }
+
+  names
+}

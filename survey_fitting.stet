@@ -92,7 +92,7 @@ pub fn fit_survey(design: Design, responses: [Response], gaps: Gaps = :reject) -
   if not hopeless.is_empty() { fail FitError.never_differs(hopeless) }
 
   design.check()
-  strangers = design.never_listed(name => responses.any(response => response.record.lists(name)))
+  strangers = design.never_listed(responses.map(response => response.record))
   if not strangers.is_empty() { fail FitError.never_listed(strangers) }
 
   estimate_survey(design, counted, filled)
