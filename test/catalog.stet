@@ -6,7 +6,7 @@ import random
 import ./timing
 
 // What the design says of the catalog's options.
-type Role = members
+type Role = members | held_nests | held_constants
 
 // Where the records list them.
 type Place = first | last | scattered | nowhere
@@ -47,6 +47,14 @@ fn with_catalog(catalog: [Text], role: Role) -> Design {
   var design = plain
   match role {
     :members => design.nests[0].members.extend(catalog)
+    :held_nests => for name in catalog {
+      design.nests.push(Nest { name, members: [name] })
+      design.held.push((:dissimilarity(name), 0.6))
+    }
+    :held_constants => for name in catalog {
+      design.constants.push(name)
+      design.held.push((:constant(name), 0.1))
+    }
   }
 
   design
