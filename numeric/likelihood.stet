@@ -2,6 +2,9 @@
 //
 // A point is a list of a model's numbers: a weight for each column, and then a dissimilarity for
 // each nest. A constant is the weight of a column of ones and zeros.
+//
+// Each number in a point costs time in every menu. So a sample can keep known ones outside it: a
+// constant as an offset to its option's utility, and a dissimilarity in a list of its own.
 
 import math
 import sorted
@@ -13,11 +16,15 @@ import ./symmetric { Sum, Symmetric, add_scaled, carry }
 // its menu. So a large common offset costs no precision, and a chosen option's utility is zero.
 pub type Sample {
   pub readonly width: Size,
+  // The nests below this index have their dissimilarities in a point, and the others here.
   pub readonly nest_count: Size,
+  known_dissimilarities: List<F64>,
   // Only a survey's menus have factors other than 1.
   pub readonly is_survey: Bool,
   pub readonly row_count: Size = 0,
   values: List<F64> = [],
+  // There's one for each row, less that of the chosen option, or else there are none.
+  offsets: List<F64> = [],
   groups: List<Group> = [],
   menus: List<Menu> = [],
 }
@@ -55,13 +62,28 @@ data Scratch {
   deviation: List<F64>,
 }
 
-pub fn Sample.new(width: Size, nest_count: Size, is_survey: Bool = false) -> Sample {
-  Sample { width, nest_count, is_survey }
+pub fn Sample.new(
+  width: Size,
+  nest_count: Size,
+  is_survey: Bool = false,
+  take known_dissimilarities: List<F64> = [],
+) -> Sample {
+  Sample { width, nest_count, known_dissimilarities, is_survey }
 }
 
 // Adds a menu, given its options' values end to end, the nest of each, and the chosen one's index.
-pub fn Sample.add(edit self, values: [F64], nests: [Size?], chosen: Size, factor: F64 = 1.0) {
+// Either every option of a sample has an offset, or none does.
+pub fn Sample.add(
+  edit self,
+  values: [F64],
+  nests: [Size?],
+  chosen: Size,
+  factor: F64 = 1.0,
+  offsets: [F64] = [],
+) {
   require values.size == nests.size * @width, chosen < nests.size
+  require @offsets.size + offsets.size == 0
+    or @offsets.size + offsets.size == @row_count + nests.size
 
   first_group = @groups.size
   for members in logit.groups(nests) {
@@ -69,6 +91,8 @@ pub fn Sample.add(edit self, values: [F64], nests: [Size?], chosen: Size, factor
       for k in 0..@width {
         @values.push(values[at * @width + k] - values[chosen * @width + k])
       }
+
+      if not offsets.is_empty() { @offsets.push(offsets[at] - offsets[chosen]) }
     }
 
     // A nest makes no difference to a member that's alone in it.
@@ -108,6 +132,25 @@ pub fn Sample.visit_rows(self, visit: fn([F64], F64)) {
 }
 
 pub fn Sample.row(self, at: Size) -> [F64] { @values[at * @width..(at + 1) * @width] }
+
+// Returns how much better a row's option is than the one that was chosen.
+pub inline fn Sample.utility(self, at: Size, point: [F64]) -> F64 {
+  weighted = math.dot(@row(at), point[..@width])
+  if @offsets.is_empty() { weighted } else { weighted + @offsets[at] }
+}
+
+// Returns the index in a point of a nest's dissimilarity, unless that's known.
+fn Sample.place_of(self, nest: Size) -> Size? {
+  if nest < @nest_count { @width + nest } else { none }
+}
+
+fn Sample.dissimilarity(self, nest: Size, point: [F64]) -> F64 {
+  if @place_of(nest) is some(k) { point[k] } else { @known_dissimilarities[nest - @nest_count] }
+}
+
+pub fn Sample.least_dissimilarity(self, point: [F64]) -> F64 {
+  (point[@width..] + @known_dissimilarities).min() else 1.0
+}
 
 // Whether the number at this index of a point has any effect on any menu.
 pub fn Sample.depends_on(self, k: Size) -> Bool {
@@ -213,16 +256,17 @@ fn Sample.find_probabilities(self, groups: [Group], point: [F64], edit scratch: 
   var chosen_term = 0.0
   for g, group in groups {
     first = scratch.within.size
-    for at in group.start..group.end { scratch.within.push(math.dot(@row(at), point[..@width])) }
-    dissimilarity = if group.nest is some(nest) { point[@width + nest] } else { 1.0 }
+    for at in group.start..group.end { scratch.within.push(@utility(at, point)) }
+    dissimilarity = if group.nest is some(nest) { @dissimilarity(nest, point) } else { 1.0 }
     log_sum = logit.soften(edit scratch.within[first..], dissimilarity)
     scratch.between.push(log_sum)
     if group.has_chosen { chosen_term = log_sum - log_sum / dissimilarity }
 
     edit slope = scratch.slopes[g * point.size..(g + 1) * point.size]
+    own = if group.nest is some(nest) { @place_of(nest) } else { none }
     for place, share in scratch.within[first..] {
       add_scaled(edit slope[..@width], @row(group.start + place), share)
-      if group.nest is some(nest) and share > 0.0 { slope[@width + nest] -= share * share.ln() }
+      if own is some(k) and share > 0.0 { slope[k] -= share * share.ln() }
     }
   }
 
@@ -267,28 +311,38 @@ fn Sample.add_within_nests(
   edit total: Derivatives,
 ) {
   for g, group in groups {
-    own = @width + (group.nest else continue)
-    inverse = 1.0 / point[own]
+    nest = group.nest else continue
+    place = @place_of(nest)
+    inverse = 1.0 / @dissimilarity(nest, point)
     slope = scratch.slopes[g * point.size..(g + 1) * point.size]
-    mean_utility = math.dot(slope[..@width], point[..@width])
+    shares = scratch.within[group.start - groups[0].start..group.end - groups[0].start]
+    var mean_utility = math.dot(slope[..@width], point[..@width])
+    if not @offsets.is_empty() {
+      mean_utility += math.dot(shares, @offsets[group.start..group.end])
+    }
+
     chance = if kind is :expected { scratch.between[g] } else { F64(Int(group.has_chosen)) }
     bend = factor * inverse * (scratch.between[g] + chance * (inverse - 1.0))
 
     scratch.deviation.fill(0.0)
     for at in group.start..group.end {
       for k, value in @row(at) { scratch.deviation[k] = value - slope[k] }
-      scratch.deviation[own] = (mean_utility - math.dot(@row(at), point[..@width])) * inverse
-      total.information.add_outer(scratch.deviation, bend * scratch.within[at - groups[0].start])
+      if place is some(own) {
+        scratch.deviation[own] = (mean_utility - @utility(at, point)) * inverse
+      }
+
+      total.information.add_outer(scratch.deviation, bend * shares[at - group.start])
     }
 
     if not group.has_chosen { continue }
 
     // The chosen row is all zeros.
     for k in 0..@width { scratch.deviation[k] = -slope[k] }
-    scratch.deviation[own] = mean_utility * inverse
+    if place is some(own) { scratch.deviation[own] = mean_utility * inverse }
     add_scaled(edit total.gradient, scratch.deviation, factor * inverse)
     if kind is :expected { continue }
 
+    own = place else continue
     for k, value in scratch.deviation {
       amount = factor * value * inverse * inverse
       total.information.add(own, k, amount * if k == own { 2.0 } else { 1.0 })

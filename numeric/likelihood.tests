@@ -84,3 +84,28 @@ test "a person's score is the gradient of their own menus" (seed: u16) {
     expect score.is_near(expected[at], 1e-10)
   }
 }
+
+test "a number that's known gives the others the derivatives that it would in the point" (
+  seed: u16,
+) {
+  var rng = random.new(seed)
+  point = random_point(edit rng)
+  var whole = Sample.new(2, 2), narrow = Sample.new(1, 1, known_dissimilarities: [point[3]])
+  for _ in 0..4 {
+    nests = List.filled_by(rng.between(1, 7), _ => nest_choices[rng.below(3)])
+    rows = nests.map(_ => List.filled_by(2, _ => rng.normal()))
+    chosen = rng.below(nests.size)
+    whole.add(rows.flat_map(row => row), nests, chosen)
+    narrow.add(rows.map(row => row[0]), nests, chosen, offsets: rows.map(row => row[1] * point[1]))
+  }
+
+  kind = each(Information.all)
+  (found, expected) = (narrow.evaluate([point[0], point[2]], kind), whole.evaluate(point, kind))
+  expect found.log_likelihood.is_near(expected.log_likelihood, 1e-12)
+  for i in 0..2 {
+    expect found.gradient[i].is_near(expected.gradient[2 * i], 1e-10)
+    for j in 0..2 {
+      expect found.information.at(i, j).is_near(expected.information.at(2 * i, 2 * j), 1e-9)
+    }
+  }
+}

@@ -133,10 +133,10 @@ fn Climber.is_negligible(self, step: [F64], length: F64) -> Bool {
   }
 
   // Within a nest, utilities are divided by its dissimilarity.
-  unit = @point[width..].min() else 1.0
+  unit = @sample.least_dissimilarity(@point)
   for at in 0..@sample.row_count {
     // An option that's far behind the chosen one hardly counts. One that's far ahead does.
-    lag = max(0.0, -math.dot(@sample.row(at), @point[..width]))
+    lag = max(0.0, -@sample.utility(at, @point))
     change = length * math.dot(@sample.row(at), step[..width])
     if change.abs() > tolerance * (unit + lag) { return false }
   }
