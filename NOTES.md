@@ -19,6 +19,7 @@
 13. Filling never changes a value that I gave.
 14. A filled value lies between the smallest and the largest of the values that it's the mean of.
 15. A survey with no gaps gets the same fit or failure, whether or not I ask for filling.
+16. A held nest or constant adds next to no time for records whose menus don't have it.
 
 These hold for a survey's fit as for an ordinary one. There, the likelihood and the menus are those of the records with a positive factor, but any record can list an option. With filling, the likelihood is that of the filled records, while rule 3 goes by the values that I gave.
 

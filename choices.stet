@@ -10,6 +10,7 @@ part records
 part responses
 part gaps
 part design
+part layout
 part fitting
 part survey_fitting
 part expansion

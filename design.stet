@@ -1,8 +1,6 @@
-// What to estimate, and how its names map to the columns and points that the numeric code uses.
+// What to estimate.
 
 part of choices
-
-import ./numeric/likelihood { Sample }
 
 pub data Design {
   // The attributes' names, in the order of each option's values. Each gets a weight.
@@ -39,8 +37,9 @@ fn Design.check(self) fails ModelError {
 fn Design.start(self) -> List<F64> fails ModelError {
   parameters = @parameters()
   var point = parameters.map(parameter => if parameter is :dissimilarity(_) { 1.0 } else { 0.0 })
+  index_of = Map.of_pairs(List.filled_by(parameters.size, at => (parameters[at], at)))
   for (parameter, value) in @held {
-    at = parameters.find(parameter) else fail :unknown(parameter)
+    at = index_of.get(parameter) else fail :unknown(parameter)
     point[at] = value
   }
 
@@ -103,8 +102,8 @@ fn Design.relied_on(self) -> List<Text> {
   claim every name: Text { result.has(name) == @relies_on(name) }
 
   members = @nests.flat_map(nest => nest.members)
-  nested = Set.of(members)
-  members + @constants.filter(name => @holds(:constant(name)) and not nested.has(name))
+  (nested, held) = (Set.of(members), Map.of_pairs(@held))
+  members + @constants.filter(name => held.has(:constant(name)) and not nested.has(name))
 }
 
 fn Design.width(self) -> Size { @attributes.size + @constants.size }
@@ -115,29 +114,4 @@ fn Design.model_at(self, point: [F64]) -> Model fails ModelError {
     List.filled_by(@constants.size, at => (@constants[at], point[@attributes.size + at])),
     List.filled_by(@nests.size, at => (@nests[at], point[@width() + at])),
   )
-}
-
-// Packs the available options of sound records, with a factor for each if they're a survey's.
-fn Design.sample(self, records: [read Record], factors: [F64]?) -> Sample fails ModelError {
-  nest_of = index_members(@nests)
-  var sample = Sample.new(@width(), @nests.size, is_survey: factors is not none)
-  var values = List<F64>(), nests = List<Size?>()
-  for at, record in records {
-    values.clear()
-    nests.clear()
-    for option in record.options {
-      if not option.is_available { continue }
-      values.extend(option.attributes)
-      for name in @constants {
-        values.push(if name == option.name { 1.0 } else { 0.0 })
-      }
-
-      nests.push(nest_of.get(option.name))
-    }
-
-    chosen = record.options[..record.chosen].count(option => option.is_available)
-    sample.add(values, nests, chosen, factors.map(all => all[at]) else 1.0)
-  }
-
-  sample
 }

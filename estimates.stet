@@ -99,28 +99,36 @@ fn Model.column(self, attribute: Str) -> Size fails TradeOffError {
   @weights.find_where(pair => pair.0 == attribute) else fail :unknown_attribute(attribute)
 }
 
-fn Fit.at(take peak: search.Peak, take units: List<F64>, design: Design) -> Fit fails ModelError {
+// `searched` has the parameter of each of the peak's numbers. The design holds any others.
+fn Fit.at(
+  take peak: search.Peak,
+  take units: List<F64>,
+  searched: [Parameter],
+  design: Design,
+) -> Fit fails ModelError {
   claim if succeeds and design.can_hold() { result.keeps(design.held) }
   claim if succeeds { result.model.follows(design) }
 
   parameters = design.parameters()
-  values = List.filled_by(parameters.size, k => {
+  (held, places) = (Map.of_pairs(design.held), Set.of(searched))
+  found = parameters.map(parameter => {
     // A held value would be rounded on its way to the search's units and back.
-    design.held.first_where(pair => pair.0 == parameters[k])?.1 else (peak.point[k] / units[k])
+    if held.get(parameter) is some(value) { return Estimate { value, standard_error: none } }
+
+    k = places.position(parameter) else panic("a parameter is held or searched for")
+    slopes = List.filled_by(units.size, at => if at == k { 1.0 } else { 0.0 })
+    standard_error = peak.standard_error(slopes).map(error => error / units[k])
+    Estimate { value: peak.point[k] / units[k], standard_error }
   })
 
-  model = design.model_at(values)
+  model = design.model_at(found.map(estimate => estimate.value))
   prove parameters.all_distinct(parameter => parameter)
 
   var estimates = Map<Parameter, Estimate>()
   for k, parameter in parameters {
-    invariant every done in 0..k {
-      estimates.get(parameters[done]) is some(found) and identical(found.value, values[done])
-    }
+    invariant every done in 0..k { identical(estimates.get(parameters[done]), found[done]) }
 
-    slopes = List.filled_by(units.size, at => if at == k { 1.0 } else { 0.0 })
-    standard_error = peak.standard_error(slopes).map(error => error / units[k])
-    estimates[parameter] = Estimate { value: values[k], standard_error }
+    estimates[parameter] = found[k]
   }
 
   Fit { model, estimates, log_likelihood: peak.log_likelihood, peak, units }

@@ -124,42 +124,44 @@ fn estimate(design: Design, records: [Record]) -> Fit fails FitError | ModelErro
   claim if succeeds and design.can_hold() { result.keeps(design.held) }
   claim if succeeds { result.model.follows(design) }
 
-  var sample = design.sample(records.map(record => record), factors: none)
-  (peak, units) = find_peak(design, edit sample)
-  Fit.at(peak, units, design)
+  layout = design.layout()
+  var sample = layout.sample(records.map(record => record), factors: none)
+  (peak, units) = find_peak(layout, edit sample)
+  Fit.at(peak, units, layout.parameters, design)
 }
 
-// Rescales a sample's columns, and returns its peak with the unit of each parameter.
-fn find_peak(design: Design, edit sample: Sample) -> (search.Peak, List<F64>)
-    fails FitError | ModelError {
-  claim if fails FitError(reason) { reason.is_numeric() }
+// Rescales a sample's columns, and returns its peak with the unit of each of the point's numbers.
+fn find_peak(layout: Layout, edit sample: Sample) -> (search.Peak, List<F64>) fails FitError {
+  claim if fails reason { reason.is_numeric() }
 
   units = List.filled_by(sample.width, column => sample.rescale(column))
     + List.filled(sample.nest_count, 1.0)
-  parameters = design.parameters()
-  free = List.filled_by(units.size, k => Size(k)).filter(k => not design.holds(parameters[k]))
-  given = design.start()
+  given = layout.start
   start = List.filled_by(units.size, k => given[k] * units[k])
-  check_range(parameters, k => {
-    if k >= sample.width { return given[k] >= F64.smallest_normal() }
-
+  extreme = out_of_range(layout.parameters[..sample.width], k => {
     sample.is_in_range(k) and (start[k] / units[k]).is_near(given[k], 1e-15 * given[k].abs())
   })
 
-  peak = search.maximize(sample, start, free) catch obstacle {
-    fail explain(search.confirm(obstacle, sample, start, free), parameters)
+  tiny = layout.held_nests.filter(pair => pair.1 < F64.smallest_normal()).map(pair => pair.0)
+  check_range(extreme + tiny)
+  peak = search.maximize(sample, start, layout.free) catch obstacle {
+    fail explain(search.confirm(obstacle, sample, start, layout.free), layout.parameters)
   }
 
-  check_range(parameters, k => (peak.point[k] / units[k]).is_finite())
+  check_range(out_of_range(layout.parameters, k => (peak.point[k] / units[k]).is_finite()))
   (peak, units)
 }
 
-fn check_range(parameters: [Parameter], is_in_range: fn(Size) -> Bool) fails FitError {
+fn out_of_range(parameters: [Parameter], is_in_range: fn(Size) -> Bool) -> List<Parameter> {
   var extreme = List<Parameter>()
   for k, parameter in parameters {
     if not is_in_range(k) { extreme.push(parameter) }
   }
 
+  extreme
+}
+
+fn check_range(take extreme: List<Parameter>) fails FitError {
   if not extreme.is_empty() { fail :too_extreme(extreme) }
 }
 

@@ -143,16 +143,17 @@ fn estimate_survey(design: Design, counted: [read Response], take filled: Map<Fi
   // of records, so they're made to total the number of people.
   mean = F64(person_count) / F64(counted.size)
   scaled = factors.averaging_one(counted.map(response => response.factor)).map(one => one * mean)
+  layout = design.layout()
   var sample = if filled.is_empty() {
-    design.sample(counted.map(response => response.record), scaled)
+    layout.sample(counted.map(response => response.record), scaled)
   } else {
     records = counted.map(response => response.record.filled_with(filled, design.attributes))
-    design.sample(records.map(record => record), scaled)
+    layout.sample(records.map(record => record), scaled)
   }
 
-  (peak, units) = find_peak(design, edit sample)
+  (peak, units) = find_peak(layout, edit sample)
   reported = peak.for_survey(sample, person_of, person_count) else fail FitError.not_converged
-  Fit { ..Fit.at(reported, units, design), filled }
+  Fit { ..Fit.at(reported, units, layout.parameters, design), filled }
 }
 
 // Returns the responses that count.

@@ -1,0 +1,87 @@
+// How a design's names map to the columns and points that the numeric code uses.
+
+part of choices
+
+import ./numeric/likelihood { Sample }
+
+// Each number in a point costs time in every record. A design may hold thousands of constants and
+// dissimilarities, of which a record has only a few, so those are left out and looked up by name.
+type Layout {
+  // A point has every weight, and then the constants and the dissimilarities that aren't held.
+  parameters: List<Parameter>,
+  // The indexes of those that are estimated.
+  free: List<Size>,
+  // The point at which the search starts, in the caller's units.
+  start: List<F64>,
+  // A constant that's estimated has a column, and one that's held is an offset.
+  width: Size,
+  column_of: Map<Text, Size>,
+  offset_of: Map<Text, F64>,
+  // The nests that are held are numbered after the others.
+  nest_of: Map<Text, Size>,
+  held_nests: List<(Parameter, F64)>,
+}
+
+fn Design.layout(self) -> Layout fails ModelError {
+  held = Map.of_pairs(@held)
+  free_nests = @nests.filter(nest => not held.has(:dissimilarity(nest.name)))
+  held_nests = @nests.filter(nest => held.has(:dissimilarity(nest.name)))
+  searched = Design {
+    attributes: @attributes,
+    constants: @constants.filter(name => not held.has(:constant(name))),
+    nests: free_nests,
+    held: @held.filter(pair => pair.0 is :weight(_)),
+  }
+
+  parameters = searched.parameters()
+  var column_of = Map<Text, Size>(), offset_of = Map<Text, F64>()
+  for at, name in searched.constants { column_of[name] = @attributes.size + at }
+  for (parameter, value) in @held {
+    if parameter is :constant(name) { offset_of[name] = value }
+  }
+
+  Layout {
+    free: List.filled_by(parameters.size, k => Size(k)).filter(k => not held.has(parameters[k])),
+    parameters,
+    start: searched.start(),
+    width: searched.width(),
+    column_of,
+    offset_of,
+    nest_of: index_members(free_nests + held_nests),
+    held_nests: held_nests.map(nest => {
+      parameter = Parameter.dissimilarity(nest.name)
+      (parameter, held[parameter])
+    }),
+  }
+}
+
+// Packs the available options of sound records, with a factor for each if they're a survey's.
+fn Layout.sample(self, records: [read Record], factors: [F64]?) -> Sample {
+  known = @held_nests.map(pair => pair.1)
+  var sample = Sample.new(@width, @parameters.size - @width, factors is not none, known)
+  var values = List<F64>(), nests = List<Size?>(), offsets = List<F64>()
+  for at, record in records {
+    values.clear()
+    nests.clear()
+    offsets.clear()
+    for option in record.options {
+      if not option.is_available { continue }
+      @write_row(option, edit values)
+      nests.push(@nest_of.get(option.name))
+      if not @offset_of.is_empty() { offsets.push(@offset_of.get(option.name) else 0.0) }
+    }
+
+    chosen = record.options[..record.chosen].count(option => option.is_available)
+    sample.add(values, nests, chosen, factors.map(all => all[at]) else 1.0, offsets)
+  }
+
+  sample
+}
+
+// Adds an option's value in each column to a list.
+fn Layout.write_row(self, option: Option, edit values: List<F64>) {
+  first = values.size
+  values.extend(option.attributes)
+  values.grow_to(first + @width, 0.0)
+  if @column_of.get(option.name) is some(column) { values[first + column] = 1.0 }
+}
