@@ -136,11 +136,7 @@ pub fn Model.shares(self, menu: [Option]) -> List<F64> fails MenuError {
   // An unavailable option has no effect, since the others' shares follow from those alone.
   spec available = menu.filter(option => option.is_available)
   claim if succeeds {
-    is_dealt(
-      result,
-      menu,
-      logit.probabilities(available.map(option => @offer(option)), @dissimilarities()),
-    )
+    is_dealt(result, menu, logit.probabilities(available.map(option => @offer(option))))
   }
 
   check_menu(menu, @weights.size)
@@ -157,7 +153,7 @@ pub fn Model.shares(self, menu: [Option]) -> List<F64> fails MenuError {
     offers.push(offer)
   }
 
-  spread(logit.probabilities(offers, @dissimilarities()), menu)
+  spread(logit.probabilities(offers), menu)
 }
 
 // Returns the share of a population that's expected to choose each name, given each person's menu.
@@ -268,10 +264,13 @@ pub fn Model.constant(self, option: Str) -> F64 {
   @constant_of.get(option) else 0.0
 }
 
-fn Model.dissimilarities(self) -> List<F64> { @nests.map(((_, value)) => value) }
-
 fn Model.offer(self, option: Option) -> logit.Offer {
-  logit.Offer { utility: @utility(option), nest: @nest_of.get(option.name) }
+  nest = @nest_of.get(option.name)
+  logit.Offer {
+    utility: @utility(option),
+    nest,
+    dissimilarity: nest.map(at => @nests[at].1) else 1.0,
+  }
 }
 
 fn Model.utility(self, option: Option) -> F64 {

@@ -15,10 +15,12 @@ test "the likelihood is the predicted probability of the choice" (seed: u16) {
 
   point = random_point(edit rng)
   offers = List.filled_by(nests.size, at => {
-    logit.Offer { utility: math.dot(values[2 * at..2 * at + 2], point[..2]), nest: nests[at] }
+    utility = math.dot(values[2 * at..2 * at + 2], point[..2])
+    dissimilarity = nests[at].map(nest => point[2 + nest]) else 1.0
+    logit.Offer { utility, nest: nests[at], dissimilarity }
   })
 
-  expected = logit.probabilities(offers, point[2..])[chosen].ln()
+  expected = logit.probabilities(offers)[chosen].ln()
   expect sample.evaluate(point).log_likelihood.is_near(expected, 1e-12)
 }
 

@@ -3,8 +3,9 @@
 import ./proportions
 import ./tally
 
-// An available option. Its nest is an index into the list of dissimilarities.
-pub data Offer { utility: F64, nest: Size? }
+// An available option, with the number of its nest and that nest's dissimilarity. One that's in no
+// nest has a dissimilarity of 1.
+pub data Offer { utility: F64, nest: Size?, dissimilarity: F64 }
 
 // Replaces each utility u by its probability, which is in proportion to exp(u / dissimilarity).
 // Returns the utility of the group as a whole, which is also called its log-sum.
@@ -32,14 +33,14 @@ pub fn groups(nests: [Size?]) -> List<List<Size>> {
 }
 
 // Returns each offer's probability: that of its group, times its own within the group.
-pub fn probabilities(offers: [Offer], dissimilarities: [F64]) -> List<F64> {
+pub fn probabilities(offers: [Offer]) -> List<F64> {
   claim result.size == offers.size and proportions.make_a_whole(result)
 
   // Measuring from the best keeps a large common utility from overflowing an exponential.
   best = offers.map(offer => offer.utility).max() else panic("a menu has an offer")
   var amounts = List.filled(offers.size, 0.0)
   for members in groups(offers.map(offer => offer.nest)) {
-    dissimilarity = if offers[members[0]].nest is some(nest) { dissimilarities[nest] } else { 1.0 }
+    dissimilarity = offers[members[0]].dissimilarity
 
     // Members are measured from their own best, or an outsider could round them into a tie.
     var within = members.map(at => offers[at].utility)
