@@ -1,6 +1,6 @@
 // Who counts as one person in a survey, and what that does to its standard errors.
 
-import choices { Design, Model, Response }
+import choices { Design, Estimate, Fit, Model, Nest, Option, Record, Response }
 import random
 import ./drivers
 import ./survey
@@ -37,4 +37,55 @@ test "the errors are the textbook's, however the names are spelled or left out" 
   for k, found in fit.estimates.values() {
     expect ((try found.standard_error) / covariance[k][k].sqrt()).is_near(1.0, 1e-4)
   }
+}
+
+fn answers(name: Str, options: [Option], chosen: [Int]) -> List<Response> {
+  chosen.map(at => Response { record: Record { options, chosen: at }, respondent: Text(name) })
+}
+
+fn in_words(estimate: Estimate) -> Text {
+  error = estimate.standard_error.map(error => error.to_fixed(5)) else "none"
+  "{estimate.value.to_fixed(6)} ± {error}"
+}
+
+fn report(fit: Fit) -> List<Text> { fit.estimates.values().map(in_words) }
+
+test "a constant that rests on one person has no error" {
+  design = Design { ..drivers.design, constants: ["ferry"] }
+  menu = [drivers.roads(2.0)[0], Option { name: "ferry", attributes: [40.0, 0.0] }]
+  six = drivers.with_factors([1.0; 6])
+  ten = six + answers("Gil", menu, [1, 0, 0, 0])
+  absent = answers("Hal", menu, [0]).map(one => Response { ..one, factor: 0.0 })
+  expect report(choices.fit_survey(design, ten + absent[..each(0, 1)]))
+    == ["-0.109861 ± 0.32998", "-0.549306 ± 0.98601", "-1.098612 ± none"]
+
+  shared = six + answers("Gil", menu, [1, 0]) + answers("Hal", menu, [0, 0])
+  expect errors(choices.fit_survey(design, shared))[..3] == ["0.32660", "0.97590", "1.00791"]
+  expect errors(choices.fit(design, ten.map(one => one.record)))[2] == "1.15470"
+}
+
+test "a dissimilarity that rests on one person has no error" {
+  design = Design { ..drivers.design, nests: [Nest { name: "transit", members: ["bus", "train"] }] }
+  menu = ["car", "bus", "train"].map(name => Option { name, attributes: [40.0, 0.0] })
+  responses = drivers.with_factors([1.0; 6]) + answers("Gil", menu, [0, 0, 1, 1, 2])
+  expect report(choices.fit_survey(design, responses))
+    == ["-0.109861 ± 0.32998", "-0.549306 ± 0.98601", "0.584963 ± none"]
+}
+
+test "a weight that rests on one person has no error, and nor do its trade-offs" {
+  var responses = drivers.with_factors([1.0; 6])
+    + answers("Gil", drivers.roads(2.0) + [Option { name: "ferry", attributes: [35.0, 3.0] }], [
+      2, 0, 1, 0,
+    ])
+  for edit one in responses {
+    for edit option in one.record.options {
+      option.attributes.push(F64(Int(option.name == "ferry")))
+    }
+  }
+
+  fit = choices.fit_survey(Design { attributes: ["minutes", "dollars", "afloat"] }, responses)
+  expect report(fit) == ["-0.028768 ± 0.18359", "-0.346574 ± 0.70874", "0.308093 ± none"]
+  expect in_words(fit.trade_off("afloat", "dollars")) == "-0.888969 ± none"
+  expect fit.trade_off("dollars", "afloat").standard_error is none
+  expect in_words(fit.trade_off("minutes", "dollars")) == "0.083007 ± 0.37310"
 }
