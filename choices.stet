@@ -8,6 +8,7 @@ part model
 part segments
 part records
 part responses
+part people
 part gaps
 part design
 part layout

@@ -52,6 +52,13 @@ pub fn fit_survey(design: Design, responses: [Response], gaps: Gaps = :reject) -
   claim if succeeds { result.keeps(design.held) }
   claim if succeeds { result.model.follows(design) }
 
+  // One person's answers can't show how much people differ.
+  claim if succeeds {
+    every parameter, found in result.estimates {
+      found.standard_error is none or parameter.rests_on_several(design, counting(responses))
+    }
+  }
+
   spec offers = offers_in(counting(responses))
   claim if succeeds and gaps is :reject { result.filled.is_empty() }
   claim if succeeds and gaps is :fill {

@@ -1,7 +1,7 @@
 // The nested logit formula as Train gives it (Discrete Choice Methods with Simulation, 4.2), with
 // no care for speed or overflow. It reads a model's lists, and calls nothing of the package's.
 
-import choices { Model, ModelError, Option, Record, Response }
+import choices { Design, Model, ModelError, Option, Parameter, Record, Response }
 import math
 
 fn utility(model: Model, option: Option) -> F64 {
@@ -43,6 +43,24 @@ pub fn people_in(responses: [Response]) -> List<List<Response>> {
 }
 
 fn is_named(one: Response) -> Bool { one.respondent is some(name) and name != "" }
+
+pub fn bears_on(record: Record, parameter: Parameter, design: Design) -> Bool {
+  met = record.options.filter(option => option.is_available)
+  match parameter {
+    :weight(name) => {
+      at = design.attributes.find(name) else panic("the design has this attribute")
+      met.any(a => met.any(b => a.attributes[at] < b.attributes[at]))
+    }
+    :constant(name) => met.any(a => met.any(b => a.name == name and b.name != name))
+    :dissimilarity(name) => design.nests.any(nest => {
+      nest.name == name and met.count(option => nest.members.has(option.name)) >= 2
+    })
+  }
+}
+
+pub fn people_behind(parameter: Parameter, design: Design, responses: [Response]) -> Int {
+  people_in(responses).count(own => own.any(one => bears_on(one.record, parameter, design)))
+}
 
 // A survey's covariance as its ticket words it, with derivatives by finite differences. Only the
 // numbers at `moving` vary, and `model_at` makes a model of them all.
