@@ -20,6 +20,7 @@
 14. A filled value lies between the smallest and the largest of the values that it's the mean of.
 15. A survey with no gaps gets the same fit or failure, whether or not I ask for filling.
 16. A held nest or constant adds next to no time for records whose menus don't have it.
+17. A survey never gives a standard error to a parameter that only one person's records bear on.
 
 These hold for a survey's fit as for an ordinary one. There, the likelihood and the menus are those of the records with a positive factor, but any record can list an option. With filling, the likelihood is that of the filled records, while rule 3 goes by the values that I gave.
 
@@ -45,6 +46,7 @@ These hold for a survey's fit as for an ordinary one. There, the likelihood and 
 - A record with an old flaw and a bad factor is rejected once, for the old flaw. Likewise, a market names the first menu that's at fault, and its options before its factor.
 - A flawed record or menu is refused even if every factor is 0.
 - A factor or a total of -0.0 is 0, and not negative.
+- Two available options of one name count as two of their nest's members meeting.
 - Respondents' names are compared exactly, so a single space is a name, though the empty one isn't.
 - In a survey, the median difference that decides what's too extreme counts each record by its factor.
 - A survey whose likelihood is too flat for floats may fail as `not_converged`, whatever its factors.

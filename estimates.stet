@@ -5,7 +5,8 @@ part of choices
 import ./numeric/search
 
 // The standard error is none for a parameter that was held, and for a dissimilarity that stopped at
-// its limit of 1. The others' errors take those as known.
+// its limit of 1. The others' errors take those as known. In a survey, it's also none for a
+// parameter that rests on one person, and for a trade-off that uses one.
 pub data Estimate { value: F64, standard_error: F64? }
 
 // An attribute is `weightless` if its weight is zero, or so small that dividing by it overflows.
@@ -31,6 +32,8 @@ pub type Fit {
   // they could overflow in the caller's units.
   peak: search.Peak,
   units: List<F64>,
+  // The parameters that rest on one person of a survey.
+  lone: Set<Parameter>,
 }
   // The model predicts with the numbers that are reported.
   claim every (name, value) in @model.weights { @estimates.get(:weight(name))?.value == value }
@@ -85,6 +88,10 @@ pub fn Fit.trade_off(self, attribute: Str, currency: Str) -> Estimate fails Trad
   claim if succeeds { result.value == @model.trade_off(attribute, currency) }
 
   value = @model.trade_off(attribute, currency)
+  if @lone.has(:weight(attribute)) or @lone.has(:weight(currency)) {
+    return Estimate { value, standard_error: none }
+  }
+
   (top, bottom) = (@model.column(attribute), @model.column(currency))
 
   var slopes = List.filled(@units.size, 0.0)
@@ -105,9 +112,18 @@ fn Fit.at(
   take units: List<F64>,
   searched: [Parameter],
   design: Design,
+  take lone: Set<Parameter> = Set(),
 ) -> Fit fails ModelError {
   claim if succeeds and design.can_hold() { result.keeps(design.held) }
   claim if succeeds { result.model.follows(design) }
+  claim if succeeds {
+    every parameter, found in result.estimates {
+      found.standard_error is none
+        or (design.parameters().has(parameter)
+          and not design.holds(parameter)
+          and not (old lone).has(parameter))
+    }
+  }
 
   parameters = design.parameters()
   (held, places) = (Map.of_pairs(design.held), Set.of(searched))
@@ -116,9 +132,11 @@ fn Fit.at(
     if held.get(parameter) is some(value) { return Estimate { value, standard_error: none } }
 
     k = places.position(parameter) else panic("a parameter is held or searched for")
+    value = peak.point[k] / units[k]
+    if lone.has(parameter) { return Estimate { value, standard_error: none } }
+
     slopes = List.filled_by(units.size, at => if at == k { 1.0 } else { 0.0 })
-    standard_error = peak.standard_error(slopes).map(error => error / units[k])
-    Estimate { value: peak.point[k] / units[k], standard_error }
+    Estimate { value, standard_error: peak.standard_error(slopes).map(error => error / units[k]) }
   })
 
   model = design.model_at(found.map(estimate => estimate.value))
@@ -131,5 +149,5 @@ fn Fit.at(
     estimates[parameter] = found[k]
   }
 
-  Fit { model, estimates, log_likelihood: peak.log_likelihood, peak, units }
+  Fit { model, estimates, log_likelihood: peak.log_likelihood, peak, units, lone }
 }

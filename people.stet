@@ -32,3 +32,73 @@ spec fn Parameter.rests_on_several(self, design: Design, counted: [read Response
     }
   }
 }
+
+// Whether each parameter that has a standard error rests on several people.
+spec fn Fit.has_grounds(self, design: Design, counted: [read Response]) -> Bool {
+  every parameter, found in @estimates {
+    found.standard_error is none or parameter.rests_on_several(design, counted)
+  }
+}
+
+// Returns the estimated parameters that only one person's responses bear on. That person's gradient
+// is about zero at the peak, so the formula for a survey's errors would make them look certain.
+fn Design.lone_parameters(self, counted: [read Response]) -> Set<Parameter> {
+  claim every parameter in @parameters() {
+    @holds(parameter) or result.has(parameter) or parameter.rests_on_several(self, counted)
+  }
+
+  held = Map.of_pairs(@held)
+  var lone = Set<Parameter>()
+  for k, parameter in @parameters() {
+    invariant every done in @parameters()[..k] {
+      @holds(done) or lone.has(done) or done.rests_on_several(self, counted)
+    }
+
+    if not held.has(parameter) and @is_lone(k, counted) { lone.add(parameter) }
+  }
+
+  lone
+}
+
+// Whether the responses that bear on the parameter at this index are all one person's.
+fn Design.is_lone(self, k: Size, counted: [read Response]) -> Bool {
+  claim result or @parameters()[k].rests_on_several(self, counted)
+
+  if k < @attributes.size {
+    return are_one_persons(counted, record => record.differs_in(k))
+  }
+
+  if k < @width() {
+    return are_one_persons(counted, record => record.pits(@constants[k - @attributes.size]))
+  }
+
+  members = Set.of(@nests[k - @width()].members)
+  are_one_persons(counted, record => record.offers_two_of(members))
+}
+
+// Whether the responses whose records pass a test are all by one person.
+fn are_one_persons(responses: [read Response], passes: pure fn(Record) -> Bool) -> Bool {
+  claim result or any j in 0..responses.size {
+    any i in 0..j {
+      passes(responses[i].record)
+        and passes(responses[j].record)
+        and not responses[i].has_person_of(responses[j])
+    }
+  }
+
+  first = responses.find_where(response => passes(response.record)) else return true
+  name = responses[first].name()
+  responses[first + 1..].all(other => {
+    (name is not none and other.name() == name) or not passes(other.record)
+  })
+}
+
+// Whether an option of this name is available beside one of another.
+fn Record.pits(self, name: Str) -> Bool {
+  @options.any(option => option.is_available and option.name == name)
+    and @options.any(option => option.is_available and option.name != name)
+}
+
+fn Record.offers_two_of(self, names: Set<Text>) -> Bool {
+  @options.count(option => option.is_available and names.has(option.name)) >= 2
+}

@@ -6,7 +6,8 @@ import ./numeric/factors
 
 // Maximizes the sum of each factor times the log of its choice's probability. The standard errors
 // take people as independent, and not records. There are none unless the people outnumber the
-// parameters that are estimated. They take any gaps that are filled as known.
+// parameters that are estimated, and none for a parameter that rests on one person. They take any
+// gaps that are filled as known.
 pub fn fit_survey(design: Design, responses: [Response], gaps: Gaps = :reject) -> Fit
     fails FitError | ModelError {
   spec are_sound = every response in responses { response.is_sound(design.attributes.size, gaps) }
@@ -53,11 +54,7 @@ pub fn fit_survey(design: Design, responses: [Response], gaps: Gaps = :reject) -
   claim if succeeds { result.model.follows(design) }
 
   // One person's answers can't show how much people differ.
-  claim if succeeds {
-    every parameter, found in result.estimates {
-      found.standard_error is none or parameter.rests_on_several(design, counting(responses))
-    }
-  }
+  claim if succeeds { result.has_grounds(design, counting(responses)) }
 
   spec offers = offers_in(counting(responses))
   claim if succeeds and gaps is :reject { result.filled.is_empty() }
@@ -143,6 +140,7 @@ fn estimate_survey(design: Design, counted: [read Response], take filled: Map<Fi
   claim if succeeds and design.can_hold() { result.keeps(design.held) }
   claim if succeeds { result.model.follows(design) }
   claim if succeeds { identical(result.filled, filled) }
+  claim if succeeds { result.has_grounds(design, counted) }
 
   (person_of, person_count) = number_people(counted)
 
@@ -160,7 +158,8 @@ fn estimate_survey(design: Design, counted: [read Response], take filled: Map<Fi
 
   (peak, units) = find_peak(layout, edit sample)
   reported = peak.for_survey(sample, person_of, person_count) else fail FitError.not_converged
-  Fit { ..Fit.at(reported, units, layout.parameters, design), filled }
+  lone = design.lone_parameters(counted)
+  Fit { ..Fit.at(reported, units, layout.parameters, design, lone), filled }
 }
 
 // Returns the responses that count.

@@ -1,8 +1,9 @@
 // The rules that must hold of filling, and a plain version of it that's worked from its definition.
 
-import choices { Design, Field, FitError, Option, Record, Response }
+import choices { Design, Estimate, Field, FitError, Option, Record, Response }
 import random
 import ./survey_rules { Outcome, expect_alike, nested, outcome }
+import ./textbook
 
 // Menus have one to four options, whose names may repeat. Some records have a factor of 0.
 fn draw(seed: Int, blank_chance: F64) -> List<Response> {
@@ -90,9 +91,15 @@ test "a fit goes on as if the means had been typed in" (seed: u16, is_sparse: Bo
     expect found.failure() == :never_differs(hopeless)
   } else {
     expected = outcome(nested, typed)
-    expect_alike(found, expected, 0.0)
+    expect found.failure() == expected.failure()
     if (found, expected) is (:fitted(a), :fitted(b)) {
       expect a.log_likelihood == b.log_likelihood and filled(found) == means
+      for parameter, estimate in b.estimates {
+        // A typed mean can differ from another value, but a gap can't.
+        is_shared = textbook.people_behind(parameter, nested, responses) >= 2
+        standard_error = if is_shared { estimate.standard_error } else { none }
+        expect a.estimates[parameter] == Estimate { ..estimate, standard_error }
+      }
     }
   }
 }
