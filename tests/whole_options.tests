@@ -1,0 +1,46 @@
+// Parameters that only a survey's filled values could tell apart.
+
+import choices { Design, FitError, Option, Record, Response }
+import ./drivers
+import ./survey_cases { weights }
+import ./survey_rules { outcome }
+
+const blank = F64.nan()
+const with_cents = Design { attributes: ["minutes", "dollars", "cents"] }
+const toll_twice = FitError.confounded([:weight("dollars"), :weight("cents")])
+
+// The six drivers with each toll in cents too, and then some whose cents are blank.
+fn tolls(blank_count: Size) -> List<Response> {
+  var responses = drivers.with_factors([1.0; 6]) + List.filled_by(blank_count, chosen => Response {
+    record: Record { options: drivers.roads(4.0), chosen },
+  })
+
+  for edit one in responses {
+    for edit option in one.record.options { option.attributes.push(100.0 * option.attributes[1]) }
+  }
+
+  for edit one in responses[6..] { one.record.options[1].attributes[2] = blank }
+  responses
+}
+
+test "filling doesn't tell dollars from cents" {
+  expect outcome(with_cents, tolls(each(2, 1)), :fill).failure() == toll_twice
+}
+
+test "with the weight of cents held, the rest are fitted" {
+  design = Design { ..with_cents, held: [(:weight("cents"), 0.0)] }
+  expect weights(choices.fit_survey(design, tolls(2), :fill))
+    == ["-0.069315", "-0.346574", "0.000000"]
+}
+
+test "a constant that no whole option bears on is fitted" {
+  ferries = [(blank, 3.0, 2), (35.0, blank, 0)].map(((minutes, dollars, chosen)) => {
+    options = drivers.roads(2.0) + [Option { name: "ferry", attributes: [minutes, dollars] }]
+    Response { record: Record { options, chosen } }
+  })
+
+  design = Design { ..drivers.design, constants: ["ferry"] }
+  fit = choices.fit_survey(design, drivers.with_factors([1.0; 6]) + ferries, :fill)
+  expect weights(fit) == ["0.028768", "-0.202733"]
+  expect fit.model.constant("ferry").to_fixed(6) == "1.157504"
+}
