@@ -1,6 +1,7 @@
 // The rules that must hold of filling, and a plain version of it that's worked from its definition.
 
 import choices { Design, Estimate, Field, FitError, Option, Record, Response }
+import math
 import random
 import ./survey_rules { Outcome, expect_alike, nested, outcome }
 import ./textbook
@@ -47,17 +48,17 @@ fn plain_mean(responses: [Response], name: Str, at: Int) -> F64 {
 }
 
 // Types the means in, and a 0 in each gap that needs no filling.
-fn type_in(responses: [Response]) -> (List<Response>, List<(Field, F64)>) {
+fn type_in(responses: [Response], attributes: [Text]) -> (List<Response>, List<(Field, F64)>) {
   var typed = copy responses, means = List<(Field, F64)>()
   for index, edit one in typed {
     for edit option in one.record.options {
-      for at in 0..2 {
+      for at, attribute in attributes {
         if not option.is_available or not option.attributes[at].is_nan() { continue }
         option.attributes[at] = 0.0
         if not counts(responses[index]) { continue }
 
         option.attributes[at] = plain_mean(responses, option.name, at)
-        field = Field { option: option.name, attribute: nested.attributes[at] }
+        field = Field { option: option.name, attribute }
         if not means.any(pair => pair.0 == field) { means.push((field, option.attributes[at])) }
       }
     }
@@ -77,12 +78,17 @@ fn filled(found: Outcome) -> List<(Field, F64)> {
   if found is :fitted(fit) { fit.filled.map((field, value) => (field, value)) } else { [] }
 }
 
-test "a fit goes on as if the means had been typed in" (seed: u16, is_sparse: Bool) {
-  responses = draw(seed, if is_sparse { 0.5 } else { 0.1 })
-  (typed, means) = type_in(responses)
-  found = outcome(nested, responses, :fill)
+fn expect_as_if_typed(design: Design, responses: [Response]) {
+  (typed, means) = type_in(responses, design.attributes)
+  found = outcome(design, responses, :fill)
   unfillable = means.filter(pair => pair.1.is_nan()).map(pair => pair.0)
-  hopeless = [0, 1].filter(at => never_differs(responses, at)).map(at => nested.attributes[at])
+  hopeless = List
+    .filled_by(design.attributes.size, at => at)
+    .filter(
+      at => not textbook.is_held(:weight(design.attributes[at]), design)
+        and never_differs(responses, at)
+    )
+    .map(at => design.attributes[at])
   if responses.all(one => one.factor == 0.0) {
     expect found.failure() == :no_records
   } else if not unfillable.is_empty() {
@@ -90,18 +96,55 @@ test "a fit goes on as if the means had been typed in" (seed: u16, is_sparse: Bo
   } else if not hopeless.is_empty() {
     expect found.failure() == :never_differs(hopeless)
   } else {
-    expected = outcome(nested, typed)
+    var expected = outcome(design, typed)
+    confounded = textbook.confounded_when_whole(design, responses)
+    is_lower = expected.failure() is none
+      | some(:unbounded(_) | :collapsed(_) | :too_extreme(_) | :not_converged)
+    if is_lower and not means.is_empty() and not confounded.is_empty() {
+      expected = :refused(:confounded(confounded))
+    }
+
     expect found.failure() == expected.failure()
     if (found, expected) is (:fitted(a), :fitted(b)) {
       expect a.log_likelihood == b.log_likelihood and filled(found) == means
       for parameter, estimate in b.estimates {
         // A typed mean can differ from another value, but a gap can't.
-        is_shared = textbook.people_behind(parameter, nested, responses) >= 2
+        is_shared = textbook.people_behind(parameter, design, responses) >= 2
         standard_error = if is_shared { estimate.standard_error } else { none }
         expect a.estimates[parameter] == Estimate { ..estimate, standard_error }
       }
     }
   }
+}
+
+test "a fit goes on as if the means had been typed in" (seed: u16, is_sparse: Bool) {
+  expect_as_if_typed(nested, draw(seed, if is_sparse { 0.5 } else { 0.1 }))
+}
+
+// The third attribute is made of the other two, a constant's column and perhaps some noise.
+test "filling tells apart nothing that the whole options can't, and refuses nothing else" {
+  seed = each(0..600)
+  var rng = random.new(seed), responses = draw(seed, 0.0)
+  amounts = List.filled_by(4, _ => F64(rng.below(3)))
+  blank_chance = [0.02, 0.1, 0.4][seed % 3]
+  for edit one in responses {
+    for edit option in one.record.options {
+      parts = option.attributes + [F64(Int(option.name == "0")), F64(Int(rng.chance(0.03)))]
+      option.attributes.push(math.dot(amounts, parts))
+      for edit value in option.attributes {
+        if rng.chance(blank_chance) { value = F64.nan() }
+      }
+    }
+  }
+
+  var design = Design {
+    attributes: ["x", "y", "z"],
+    constants: ["0", "1", "2", "3"].map(name => Text(name)).filter(_ => rng.chance(0.4)),
+    nests: if rng.chance(0.3) { nested.nests } else { [] },
+  }
+
+  design.held = design.parameters().filter(_ => rng.chance(0.15)).map(parameter => (parameter, 0.5))
+  expect_as_if_typed(design, responses)
 }
 
 test "with no gaps, asking for filling changes nothing" (seed: u16, last: F64) {

@@ -62,6 +62,56 @@ pub fn people_behind(parameter: Parameter, design: Design, responses: [Response]
   people_in(responses).count(own => own.any(one => bears_on(one.record, parameter, design)))
 }
 
+pub fn is_held(parameter: Parameter, design: Design) -> Bool {
+  design.held.any(pair => pair.0 == parameter)
+}
+
+// The estimated weights and constants that the whole options bear on, but can't tell apart. It's
+// exact, and needs attributes that are small whole numbers.
+pub fn confounded_when_whole(design: Design, responses: [Response]) -> List<Parameter> {
+  estimated = design.parameters().filter(one => one is not :dissimilarity(_) and not is_held(one, design))
+  left = people_in(responses).flat_map(own => own).map(one => {
+    options = one.record.options.filter(option => {
+      option.is_available and estimated.all(parameter => not value_of(parameter, option, design).is_nan())
+    })
+
+    Record { ..one.record, options }
+  })
+
+  borne = estimated.filter(parameter => left.any(record => bears_on(record, parameter, design)))
+  columns = borne.map(parameter => left.flat_map(record => record.options.map(option => {
+    difference = value_of(parameter, option, design) - value_of(parameter, record.options[0], design)
+    difference.to_int() else panic("it's a whole number")
+  })))
+
+  // A column is part of a combination that comes to zero just if the others can do without it.
+  List.filled_by(borne.size, k => k)
+    .filter(k => rank(columns[..k] + columns[k + 1..]) == rank(columns))
+    .map(k => borne[k])
+}
+
+fn value_of(parameter: Parameter, option: Option, design: Design) -> F64 {
+  :weight(name) = parameter else return F64(Int(parameter == :constant(option.name)))
+  option.attributes[design.attributes.find(name) else panic("the design has this attribute")]
+}
+
+// Gaussian elimination, in whole numbers.
+fn rank(take vectors: List<List<Int>>) -> Int {
+  var count = 0
+  while vectors.pop() is some(pivot) {
+    at = pivot.find_where(value => value != 0) else continue
+    count += 1
+    for edit vector in vectors {
+      rest = List.filled_by(pivot.size, k => vector[k] * pivot[at] - pivot[k] * vector[at])
+      var divisor = 0
+      for value in rest { divisor = divisor.gcd(value) }
+      vector = if divisor == 0 { rest } else { rest.map(value => value / divisor) }
+    }
+  }
+
+  count
+}
+
 // A survey's covariance as its ticket words it, with derivatives by finite differences. Only the
 // numbers at `moving` vary, and `model_at` makes a model of them all.
 pub fn covariance(
