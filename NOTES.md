@@ -1,7 +1,7 @@
 # Notes
 
 ## Open questions
-- Should an attribute be fitted if only its filled values make it differ? Take a person's income, which is the same for every option, with one blank. Typing the mean in would make it differ in that menu, and the ticket says to go on as if it had been typed. But rule 3 says that it can't be estimated, and its weight would rest on nothing that anyone said. So rule 3 wins: it fails as `never_differs`, unless two given values differ in one menu or its weight is held. That also refuses an attribute that's only ever given for one option of each menu.
+- What should be named if a survey is confounded even once it's filled, and its whole options confound more? The whole options' failure takes the place only of a fit or of a *lower* failure, so the filled survey's names stand. The rest are named once those are mended.
 
 ## Rules that must always hold
 1. An option that's unavailable has a share of exactly zero, and has no effect on the others.
@@ -21,6 +21,8 @@
 15. A survey with no gaps gets the same fit or failure, whether or not I ask for filling.
 16. A held nest or constant adds next to no time for records whose menus don't have it.
 17. A survey never gives a standard error to a parameter that only one person's records bear on.
+18. Filled values never tell apart weights that the whole options show to be confounded.
+19. An attribute that only its filled values make differ fails as never differing, unless its weight is held.
 
 These hold for a survey's fit as for an ordinary one. There, the likelihood and the menus are those of the records with a positive factor, but any record can list an option. With filling, the likelihood is that of the filled records, while rule 3 goes by the values that I gave.
 
@@ -53,6 +55,8 @@ These hold for a survey's fit as for an ordinary one. There, the likelihood and 
 - A survey fails as `not_converged` if all the records in which a nest's members meet come to under a ten-millionth of the largest factor, unless its dissimilarity is held.
 - Expanding doesn't look at attributes. A record with bad attributes and a bad factor is refused for its factor.
 - A refused expansion gives each name once, in the order in which the totals or the records first have it.
+- An attribute that's only ever given for one option of each menu never differs.
+- What the whole options tell apart is judged without the factors, and only if some gap is filled. An attribute whose differences there overflow a float is left out of that check.
 - A gap is filled, or fails the fit, even if its attribute's weight is held.
 - Options of one name in one menu each add their value to a mean, with the record's whole factor.
 - Within a record, gaps come in the order of its options, and then of their attributes.

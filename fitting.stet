@@ -19,6 +19,7 @@ pub type FitError =
   // nests that never have two members available at once.
   | no_effect(List<Parameter>)
   // These can change together without changing any share, as when every option has a constant.
+  // With filling, they may be ones that only the filled values tell apart.
   | confounded(List<Parameter>)
   // These predict some choices perfectly and contradict none, so larger values always fit better.
   | unbounded(List<Parameter>)

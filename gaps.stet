@@ -182,3 +182,29 @@ fn Option.filled_with(self, filled: Map<Field, F64>, attributes: [Text]) -> Opti
 
   Option { ..self, attributes: values }
 }
+
+// Returns the estimated weights and constants that the whole options bear on, but can't tell apart.
+// An option is whole unless it has a gap in an attribute whose weight is estimated. Factors are
+// left out, since they can't make parameters confounded, but could make them look so.
+fn Layout.confounded_when_whole(self, counted: [read Response]) -> List<Parameter> {
+  columns = @free.filter(k => k < @width)
+  weights = columns.filter(k => @parameters[k] is :weight(_))
+  var sample = Sample.new(@width, 0), values = List<F64>(), nests = List<Size?>()
+  for response in counted {
+    values.clear()
+    nests.clear()
+
+    // Options are measured from the chosen one, as in a fit. If that's left out, any other will do.
+    var origin: Size = 0
+    for at, option in response.record.options {
+      if not option.is_available or not weights.all(k => option.gives(k)) { continue }
+      if at == response.record.chosen { origin = nests.size }
+      @write_row(option, edit values)
+      nests.push(none)
+    }
+
+    if nests.size >= 2 { sample.add(values, nests, origin) }
+  }
+
+  search.confounded_among(edit sample, columns).map(k => @parameters[k])
+}

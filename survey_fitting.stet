@@ -149,6 +149,7 @@ fn estimate_survey(design: Design, counted: [read Response], take filled: Map<Fi
   mean = F64(person_count) / F64(counted.size)
   scaled = factors.averaging_one(counted.map(response => response.factor)).map(one => one * mean)
   layout = design.layout()
+  confounded = if filled.is_empty() { [] } else { layout.confounded_when_whole(counted) }
   var sample = if filled.is_empty() {
     layout.sample(counted.map(response => response.record), scaled)
   } else {
@@ -156,7 +157,13 @@ fn estimate_survey(design: Design, counted: [read Response], take filled: Map<Fi
     layout.sample(records.map(record => record), scaled)
   }
 
-  (peak, units) = find_peak(layout, edit sample)
+  (peak, units) = find_peak(layout, edit sample) catch reason {
+    comes_first = confounded.is_empty() or reason is :no_effect(_) | :confounded(_)
+    fail if comes_first { reason } else { FitError.confounded(confounded) }
+  }
+
+  if not confounded.is_empty() { fail FitError.confounded(confounded) }
+
   reported = peak.for_survey(sample, person_of, person_count) else fail FitError.not_converged
   lone = design.lone_parameters(counted)
   Fit { ..Fit.at(reported, units, layout.parameters, design, lone), filled }

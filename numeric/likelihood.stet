@@ -201,6 +201,10 @@ pub fn Sample.is_in_range(self, column: Size) -> Bool {
   @magnitudes(column).all(size => size < 1e100)
 }
 
+pub fn Sample.is_finite(self, column: Size) -> Bool {
+  @magnitudes(column).all(size => size.is_finite())
+}
+
 pub fn Sample.evaluate(self, point: [F64], kind: Information = :observed) -> Evaluation {
   require point.size == @width + @nest_count
 

@@ -184,6 +184,13 @@ fn confounded_with_nests(sample: Sample, point: [F64], free: [Size]) -> List<Siz
   plain.evaluate(top.point, :expected).information.dependent(free)
 }
 
+// Rescales these columns, and returns those that a sample depends on but can't tell apart. Nothing
+// can be told of one whose differences overflow.
+pub fn confounded_among(edit sample: Sample, columns: [Size]) -> List<Size> {
+  for column in columns { _ = sample.rescale(column) }
+  confounded_columns(sample, columns.filter(k => sample.depends_on(k) and sample.is_finite(k)))
+}
+
 // Scaling a row doesn't change which columns are dependent, but it changes what rounding hides. As
 // the rows are, one that's huge in two columns makes them look proportional. Scaled to one size, a
 // row that's huge in one column loses its others, and that's every real difference if most are

@@ -11,34 +11,38 @@ type Role = members | held_nests | held_constants
 // Where the records list them.
 type Place = first | last | scattered | nowhere
 
+// The survey has a gap to fill, so that it takes every step.
 type Kind = ordinary | survey
 
 const pair = Nest { name: "pair", members: ["a", "b"] }
 const plain = Design { attributes: ["x"], constants: ["a"], nests: [pair] }
 
 fn main() {
-  for size in [1000, 20_000] {
-    catalog = List.filled_by(size, at => "product {at}")
-    for place in Place.all {
-      records = draw(catalog, place)
-      responses = records.map(record => Response { record })
-      for role in Role.all {
-        design = with_catalog(catalog, role)
-        for kind in Kind.all {
-          timing.check_as_fast(
-            "a catalog of {size} ({role}, {place}, {kind})",
-            () => fit(plain, records, responses, kind),
-            () => {
-              fit(design, records, responses, kind) catch FitError(reason) {
-                if place is :nowhere and reason == :never_listed(catalog) { return }
-                fail reason
-              }
+  // A small one comes first, since a fit that paid for all of a large one could run out of memory.
+  check(1000, :first)
+  for place in Place.all { check(20_000, place) }
+}
 
-              if place is :nowhere { panic("options that no record lists were accepted") }
-            },
-          )
-        }
-      }
+fn check(size: Size, place: Place) {
+  catalog = List.filled_by(size, at => "product {at}")
+  records = draw(catalog, place)
+  var responses = records.map(record => Response { record })
+  responses[0].record.options[0].attributes[0] = F64.nan()
+  for role in Role.all {
+    design = with_catalog(catalog, role)
+    for kind in Kind.all {
+      timing.check_as_fast(
+        "a catalog of {size} ({role}, {place}, {kind})",
+        () => fit(plain, records, responses, kind),
+        () => {
+          fit(design, records, responses, kind) catch FitError(reason) {
+            if place is :nowhere and reason == :never_listed(catalog) { return }
+            fail reason
+          }
+
+          if place is :nowhere { panic("options that no record lists were accepted") }
+        },
+      )
     }
   }
 }
@@ -81,6 +85,6 @@ fn draw(catalog: [Text], place: Place) -> List<Record> {
 fn fit(design: Design, records: [Record], responses: [Response], kind: Kind) {
   _ = match kind {
     :ordinary => choices.fit(design, records)
-    :survey => choices.fit_survey(design, responses)
+    :survey => choices.fit_survey(design, responses, gaps: :fill)
   }
 }

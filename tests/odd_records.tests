@@ -120,13 +120,20 @@ test "any floats and factors give a failure or a sound survey fit" (
 test "any floats, gaps and factors give a failure or a sound filled fit" (
   drawn: List<(Drawn<F64?>, F64)>,
 ) {
-  responses = drawn
+  wild = drawn
     .map(((one, factor)) => {
       record = to_record(one, value => value else F64.nan())
       Response { record, factor: factor.abs() }
     })
     .filter(one => choices.survey_rejections([one], 2, gaps: :fill).is_empty())
 
+  // Few of those have enough whole options for a fit, so they're also tried beside some that do.
+  whole = List.filled_by(3, chosen => {
+    one = Drawn<F64> { values: [(0.0, 0.0), (1.0, 0.0), (0.0, 1.0)], chosen, closed: chosen }
+    Response { record: to_record(one, value => value) }
+  })
+
+  responses = wild + whole[..each(0, 3)]
   fit = choices.fit_survey(
     Design { attributes: ["x", "y"] },
     responses,

@@ -69,10 +69,12 @@ pub fn is_held(parameter: Parameter, design: Design) -> Bool {
 // The estimated weights and constants that the whole options bear on, but can't tell apart. It's
 // exact, and needs attributes that are small whole numbers.
 pub fn confounded_when_whole(design: Design, responses: [Response]) -> List<Parameter> {
-  estimated = design.parameters().filter(one => one is not :dissimilarity(_) and not is_held(one, design))
+  estimated =
+    design.parameters().filter(one => one is not :dissimilarity(_) and not is_held(one, design))
   left = people_in(responses).flat_map(own => own).map(one => {
     options = one.record.options.filter(option => {
-      option.is_available and estimated.all(parameter => not value_of(parameter, option, design).is_nan())
+      option.is_available
+        and estimated.all(parameter => not value_of(parameter, option, design).is_nan())
     })
 
     Record { ..one.record, options }
@@ -80,12 +82,14 @@ pub fn confounded_when_whole(design: Design, responses: [Response]) -> List<Para
 
   borne = estimated.filter(parameter => left.any(record => bears_on(record, parameter, design)))
   columns = borne.map(parameter => left.flat_map(record => record.options.map(option => {
-    difference = value_of(parameter, option, design) - value_of(parameter, record.options[0], design)
+    difference =
+      value_of(parameter, option, design) - value_of(parameter, record.options[0], design)
     difference.to_int() else panic("it's a whole number")
   })))
 
   // A column is part of a combination that comes to zero just if the others can do without it.
-  List.filled_by(borne.size, k => k)
+  List
+    .filled_by(borne.size, k => k)
     .filter(k => rank(columns[..k] + columns[k + 1..]) == rank(columns))
     .map(k => borne[k])
 }

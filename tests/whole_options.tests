@@ -44,3 +44,41 @@ test "a constant that no whole option bears on is fitted" {
   expect weights(fit) == ["0.028768", "-0.202733"]
   expect fit.model.constant("ferry").to_fixed(6) == "1.157504"
 }
+
+test "`confounded` takes the place of `too_extreme`, whichever attribute is" {
+  var responses = tolls(2)
+  toll = responses[0].record.options[1].attributes
+  responses[0].record.options[1].attributes =
+    each([1e200, toll[1], toll[2]], [toll[0], 1e200, 1e202]).list()
+  expect outcome(with_cents, responses, :fill).failure() == toll_twice
+}
+
+test "a difference that's too extreme doesn't make a weight look confounded" {
+  var responses = tolls(2)
+  size = each(1e200, 1e308)
+  responses[0].record.options[0].attributes[0] = size
+  responses[0].record.options[1].attributes[0] = -size
+  design = Design { ..with_cents, held: [(:weight("cents"), 0.0)] }
+  expect outcome(design, responses, :fill).failure() == :too_extreme([:weight("minutes")])
+}
+
+test "`no_effect` comes first, and so does what's confounded even once it's filled" {
+  tram = Design { ..with_cents, constants: ["tram"] }
+  expect outcome(tram, tolls(2), :fill).failure() == :no_effect([:constant("tram")])
+
+  // The toll road always saves ten minutes.
+  toll = Design { ..with_cents, constants: ["toll road"] }
+  expect outcome(toll, tolls(2), :fill).failure()
+    == :confounded([:weight("minutes"), :constant("toll road")])
+}
+
+test "the factors and the units don't decide what the whole options tell apart" {
+  var responses = tolls(2)
+  responses[each(0..8)].factor = each(1e-300, 1e300)
+  unit = each(1e-200, 1e200)
+  for edit one in responses {
+    for edit option in one.record.options { option.attributes[2] *= unit }
+  }
+
+  expect outcome(with_cents, responses, :fill).failure() == toll_twice
+}
