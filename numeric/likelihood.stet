@@ -259,18 +259,30 @@ fn Sample.find_probabilities(self, groups: [Group], point: [F64], edit scratch: 
 
   var chosen_term = 0.0
   for g, group in groups {
+    edit slope = scratch.slopes[g * point.size..(g + 1) * point.size]
+    nest = group.nest else {
+      // An option that's by itself is its own log-sum.
+      scratch.within.push(1.0)
+      scratch.between.push(@utility(group.start, point))
+      add_scaled(edit slope[..@width], @row(group.start), 1.0)
+      continue
+    }
+
     first = scratch.within.size
     for at in group.start..group.end { scratch.within.push(@utility(at, point)) }
-    dissimilarity = if group.nest is some(nest) { @dissimilarity(nest, point) } else { 1.0 }
+    dissimilarity = @dissimilarity(nest, point)
     log_sum = logit.soften(edit scratch.within[first..], dissimilarity)
     scratch.between.push(log_sum)
     if group.has_chosen { chosen_term = log_sum - log_sum / dissimilarity }
 
-    edit slope = scratch.slopes[g * point.size..(g + 1) * point.size]
-    own = if group.nest is some(nest) { @place_of(nest) } else { none }
-    for place, share in scratch.within[first..] {
-      add_scaled(edit slope[..@width], @row(group.start + place), share)
-      if own is some(k) and share > 0.0 { slope[k] -= share * share.ln() }
+    shares = scratch.within[first..]
+    for at, share in shares {
+      add_scaled(edit slope[..@width], @row(group.start + at), share)
+    }
+
+    own = @place_of(nest) else continue
+    for share in shares {
+      if share > 0.0 { slope[own] -= share * share.ln() }
     }
   }
 
@@ -305,7 +317,7 @@ fn add_between_groups(
 // A member's deviation is its row less the nest's mean row, with (mean utility - its utility) / L
 // in the place of the dissimilarity L. The log of its share of the nest has the gradient deviation
 // / L, and the second derivatives of the log-sum are the deviations' covariance / L.
-fn Sample.add_within_nests(
+inline fn Sample.add_within_nests(
   self,
   groups: [Group],
   factor: F64,
