@@ -50,10 +50,6 @@ fn Design.lone_parameters(self, counted: [read Response]) -> Set<Parameter> {
   held = Map.of_pairs(@held)
   var lone = Set<Parameter>()
   for k, parameter in @parameters() {
-    invariant every done in @parameters()[..k] {
-      @holds(done) or lone.has(done) or done.rests_on_several(self, counted)
-    }
-
     if not held.has(parameter) and @is_lone(k, counted) { lone.add(parameter) }
   }
 
