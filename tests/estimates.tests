@@ -1,5 +1,5 @@
 import choices { Design, Estimate, Fit, Model, Nest, Option, Parameter }
-import ./survey
+import ./helpers/trips
 
 fn estimate(fit: Fit, parameter: Parameter) -> Estimate {
   fit.estimates.get(parameter) else panic("the design has this parameter")
@@ -9,8 +9,8 @@ fn error_of(found: Estimate) -> F64 { found.standard_error else panic("it was es
 
 test "two options give the log of the odds ratio, with Woolf's standard error" {
   plain = Option { name: "plain", attributes: [0.0] }
-  records = survey.tally([Option { name: "new", attributes: [0.0] }, plain], [10, 30])
-    + survey.tally([Option { name: "new", attributes: [5.0] }, plain], [25, 15])
+  records = trips.tally([Option { name: "new", attributes: [0.0] }, plain], [10, 30])
+    + trips.tally([Option { name: "new", attributes: [5.0] }, plain], [25, 15])
   fit = choices.fit(Design { attributes: ["discount"], constants: ["new"] }, records)
 
   discount = estimate(fit, :weight("discount"))
@@ -26,9 +26,9 @@ test "over many surveys, estimates miss the truth by about their standard errors
 
   // The last list is for the trade-off.
   var misses = List.filled(6, List<F64>())
-  truth = survey.truth + [0.25]
+  truth = trips.truth + [0.25]
   for seed in 0..40 {
-    fit = choices.fit(survey.design, survey.draw(u16(seed), 1000))
+    fit = choices.fit(trips.design, trips.draw(u16(seed), 1000))
     for k, found in fit.estimates.values() + [fit.trade_off("minutes", "dollars")] {
       misses[k].push((found.value - truth[k]) / error_of(found))
     }
@@ -43,9 +43,9 @@ test "over many surveys, estimates miss the truth by about their standard errors
 
 // With cost measured as dollars + rate * minutes, what's left for minutes is the rate's error.
 test "a trade-off's standard error agrees with refitting in generalized cost" {
-  records = survey.draw(1, 200)
-  rate = choices.fit(survey.design, records).trade_off("minutes", "dollars")
-  refit = choices.fit(survey.design, survey.revised(records, (option, _) => {
+  records = trips.draw(1, 200)
+  rate = choices.fit(trips.design, records).trade_off("minutes", "dollars")
+  refit = choices.fit(trips.design, trips.revised(records, (option, _) => {
     [option.attributes[0], option.attributes[1] + rate.value * option.attributes[0]]
   }))
 
@@ -55,7 +55,7 @@ test "a trade-off's standard error agrees with refitting in generalized cost" {
 }
 
 test "what's held, or stops at its limit, has no standard error" {
-  records = survey.tally(["a", "b", "c"].map(name => Option { name }), [5, 5, 1])
+  records = trips.tally(["a", "b", "c"].map(name => Option { name }), [5, 5, 1])
   nest = Nest { name: "ab", members: ["a", "b"] }
   design = Design { attributes: [], constants: ["c"], nests: [nest], held: [(:constant("c"), 0.1)] }
   expect choices.fit(design, records).estimates.values() == [
@@ -74,9 +74,9 @@ test "a trade-off is a ratio of weights" {
 
 test "a fit's trade-off has the sign of its ratio, and an error that has none" {
   (time_unit, money_unit) = (each(1.0, -60.0), each(1.0, -0.01))
-  records = survey.draw(1, 100)
-  plain = choices.fit(survey.design, records).trade_off("minutes", "dollars")
-  fit = choices.fit(survey.design, survey.revised(records, (option, _) => {
+  records = trips.draw(1, 100)
+  plain = choices.fit(trips.design, records).trade_off("minutes", "dollars")
+  fit = choices.fit(trips.design, trips.revised(records, (option, _) => {
     [option.attributes[0] / time_unit, option.attributes[1] / money_unit]
   }))
 
@@ -88,7 +88,7 @@ test "a fit's trade-off has the sign of its ratio, and an error that has none" {
 }
 
 test "a trade-off's error takes a held weight as known" {
-  records = survey.draw(1, 100)
+  records = trips.draw(1, 100)
   var design = Design { attributes: ["minutes", "dollars"], held: [(:weight("dollars"), -0.25)] }
   fit = choices.fit(design, records)
   expect error_of(fit.trade_off("minutes", "dollars"))

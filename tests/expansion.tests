@@ -1,5 +1,5 @@
 import choices { Design, ExpansionError, Nest, Option, Record, Rejection, Response, Segment }
-import ./drivers
+import ./helpers/drivers
 
 const menu: List<Option> = ["car", "bus", "train"].map(name => Option { name })
 const counted: List<(Text, F64)> = [("car", 400.0), ("bus", 300.0), ("train", 300.0)]

@@ -1,7 +1,7 @@
 // Surveys with gaps, whose answers were worked out by hand.
 
 import choices { Design, Field, Fit, FitError, MenuError, Option, Record, Response }
-import ./drivers
+import ./helpers/drivers
 import ./survey_cases { errors, weights }
 
 const blank = F64.nan()

@@ -4,7 +4,7 @@ import choices { Design, Estimate, Field, FitError, Option, Record, Response }
 import math
 import random
 import ./survey_rules { Outcome, expect_alike, nested, outcome }
-import ./textbook
+import ./helpers/textbook
 
 // Menus have one to four options, whose names may repeat. Some records have a factor of 0.
 fn draw(seed: Int, blank_chance: F64) -> List<Response> {

@@ -2,8 +2,8 @@
 
 import choices { Design, Model, Response }
 import random
-import ./survey
-import ./textbook
+import ./helpers/trips
+import ./helpers/textbook
 
 const constants: List<Text> = ["car", "bus", "train"]
 
@@ -11,13 +11,13 @@ fn model_at(point: [F64]) -> Model {
   Model.new(
     [("minutes", point[0]), ("dollars", point[1])],
     List.filled_by(3, at => (constants[at], point[2 + at])),
-    List.filled_by(2, at => (survey.nests[at], point[5 + at])),
+    List.filled_by(2, at => (trips.nests[at], point[5 + at])),
   )
 }
 
 test "whatever is held, in any order, the rest have the textbook's peak and errors" {
   seed = each(0..24)
-  var rng = random.new(seed), design = Design { ..survey.design, constants }
+  var rng = random.new(seed), design = Design { ..trips.design, constants }
   truth: List<F64> = [-0.05, -0.2, 0.5, -0.3, 0.2, 0.7, 0.4]
   is_held = truth.map(_ => rng.chance(0.6))
   for k, parameter in design.parameters() {
@@ -25,9 +25,9 @@ test "whatever is held, in any order, the rest have the textbook's peak and erro
   }
 
   rng.shuffle(edit design.held)
-  responses = survey.draw_from(model_at(truth), u16(seed), 300).map(record => Response { record })
+  responses = trips.draw_from(model_at(truth), u16(seed), 300).map(record => Response { record })
   fit = choices.fit_survey(design, responses)
-  point = survey.point_of(fit.model)
+  point = trips.point_of(fit.model)
   expect fit.log_likelihood.is_near(textbook.survey_sum(fit.model, responses), 1e-9)
 
   moving = List.filled_by(7, k => Size(k)).filter(k => not is_held[k] and point[k] != 1.0)

@@ -1,12 +1,12 @@
 import choices { Model, Option, Response, Segment }
 import random
-import ./drivers
-import ./survey
-import ./textbook
+import ./helpers/drivers
+import ./helpers/trips
+import ./helpers/textbook
 
 test "a market's shares are the mean of the textbook's" (seed: u16, extra: u8) {
-  model = survey.lopsided()
-  menus = survey.draw(seed, 1 + Int(extra) % 20).map(record => record.options)
+  model = trips.lopsided()
+  menus = trips.draw(seed, 1 + Int(extra) % 20).map(record => record.options)
   market = model.market_shares(menus)
   expect market.keys() == menus[0].map(option => option.name)
   for at, share in market.values() {
@@ -56,8 +56,8 @@ test "the first menu at fault is named, whatever the factors" {
 
 test "a market with factors has the weighted mean of the textbook's shares" (seed: u16, extra: u8) {
   var rng = random.new(seed)
-  model = survey.lopsided()
-  parts = survey.draw(seed, 1 + Int(extra) % 20)
+  model = trips.lopsided()
+  parts = trips.draw(seed, 1 + Int(extra) % 20)
     .map(record => Segment { menu: record.options, factor: 1e9.pow(rng.float()) })
   market = model.expanded_shares(parts).values()
   for at, share in market {
@@ -74,8 +74,8 @@ test "a market with factors has the weighted mean of the textbook's shares" (see
 }
 
 test "equal factors give the shares that no factors do" (seed: u16) {
-  model = survey.lopsided()
-  menus = survey.draw(seed, 7).map(record => record.options)
+  model = trips.lopsided()
+  menus = trips.draw(seed, 7).map(record => record.options)
   expect model.expanded_shares(menus.map(menu => Segment { menu, factor: 0.1 }))
     == model.market_shares(menus)
 }

@@ -2,7 +2,7 @@
 
 import choices { Design, FitError, Nest, Option, Record }
 import random
-import ./survey
+import ./helpers/trips
 
 const design = Design { attributes: ["x"], nests: [Nest { name: "pair", members: ["0", "1"] }] }
 
@@ -76,13 +76,13 @@ test "no dissimilarity that could be held is likelier than the fitted one" {
 }
 
 fn repeated_survey(seed: u16, copies: Size) -> List<Record> {
-  survey.draw_from(survey.lopsided(), seed, 30).flat_map(record => List.filled(copies, record))
+  trips.draw_from(trips.lopsided(), seed, 30).flat_map(record => List.filled(copies, record))
 }
 
 // Starting with both nests near zero isn't enough for these surveys.
 test "each nest gets a restart of its own, however many people were asked" {
   copies = each(1, 300)
-  fit = choices.fit(survey.design, repeated_survey(1594, copies))
+  fit = choices.fit(trips.design, repeated_survey(1594, copies))
   expect (fit.log_likelihood / F64(copies)).is_near(-29.64572, 1e-5)
-  expect choices.fit(survey.design, repeated_survey(1, copies)) fails FitError.collapsed(_)
+  expect choices.fit(trips.design, repeated_survey(1, copies)) fails FitError.collapsed(_)
 }

@@ -2,10 +2,10 @@
 
 import choices { Design, Estimate, Fit, Model, Nest, Option, Record, Response }
 import random
-import ./drivers
-import ./survey
+import ./helpers/drivers
+import ./helpers/trips
 import ./survey_cases { errors, weights }
-import ./textbook
+import ./helpers/textbook
 
 test "records with the empty name are each a person, and those named by a space are one" {
   (name, expected): (Text?, List<Text>) = each(
@@ -28,12 +28,12 @@ fn weighing(point: [F64]) -> Model { Model.new([("minutes", point[0]), ("dollars
 
 test "the errors are the textbook's, however the names are spelled or left out" (seed: u16) {
   var rng = random.new(seed)
-  responses = survey.draw(seed, 100).map(record => {
+  responses = trips.draw(seed, 100).map(record => {
     Response { record, respondent: spellings[rng.below(spellings.size)] }
   })
 
   fit = choices.fit_survey(Design { attributes: ["minutes", "dollars"] }, responses)
-  covariance = textbook.covariance(responses, survey.point_of(fit.model), [0, 1], weighing)
+  covariance = textbook.covariance(responses, trips.point_of(fit.model), [0, 1], weighing)
   for k, found in fit.estimates.values() {
     expect ((try found.standard_error) / covariance[k][k].sqrt()).is_near(1.0, 1e-4)
   }

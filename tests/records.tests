@@ -1,5 +1,5 @@
 import choices { Option, Record, Rejection, Response }
-import ./drivers
+import ./helpers/drivers
 
 test "every flawed record is rejected by its index" {
   open = Option { name: "car", attributes: [1.0] }

@@ -1,5 +1,5 @@
 import choices { Model, Nest, Option }
-import ./survey
+import ./helpers/trips
 
 fn menu(names: [Str]) -> List<Option> { names.map(name => Option { name }) }
 
@@ -21,7 +21,7 @@ test "an option's constant and nest can be replaced" {
 }
 
 test "an option moves to the nest that's named, and the rest of the model stays" {
-  model = survey.lopsided().with_option("taxi", 0.25, "transit")
+  model = trips.lopsided().with_option("taxi", 0.25, "transit")
   expect model.weights == [("minutes", -0.02), ("dollars", -0.1)]
   expect model.constants == [("car", 0.5), ("walk", -1.0), ("bus", 0.5), ("taxi", 0.25)]
   expect model.nests == [

@@ -1,5 +1,5 @@
 import choices { Model, Nest, Option }
-import ./textbook
+import ./helpers/textbook
 
 type Mode = car | taxi | bus | train | walk | bike
 data Drawn { mode: Mode, minutes: u8, dollars: u8, is_available: Bool }

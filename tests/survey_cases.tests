@@ -1,7 +1,7 @@
 // Surveys whose answers were worked out by hand.
 
 import choices { Design, Fit, FitError, Nest, Option, Record, Response }
-import ./drivers
+import ./helpers/drivers
 
 fn fit(responses: [Response]) -> Fit { choices.fit_survey(drivers.design, responses) }
 

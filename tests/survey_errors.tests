@@ -2,23 +2,23 @@
 
 import choices { Design, Estimate, Response }
 import random
-import ./survey
-import ./textbook
+import ./helpers/trips
+import ./helpers/textbook
 
 fn error_of(found: Estimate) -> F64 { found.standard_error else panic("it was estimated") }
 
 test "a nested survey's peak, log-likelihood and errors are the textbook's" {
   (seed, ratio, is_held) = (each(0..4), each(5.0, 1e6), each(false, true))
   var rng = random.new(seed)
-  responses = survey.draw(u16(seed), 400).map(record => {
+  responses = trips.draw(u16(seed), 400).map(record => {
     factor = if rng.chance(0.1) { 0.0 } else { ratio.pow(rng.float()) }
     Response { record, factor, respondent: if rng.chance(0.7) { "{rng.below(60)}" } else { none } }
   })
 
-  var design = survey.design
+  var design = trips.design
   if is_held { design.held = [(:constant("car"), 0.4)] }
   fit = choices.fit_survey(design, responses)
-  point = survey.point_of(fit.model)
+  point = trips.point_of(fit.model)
   moving = List.filled_by(5, k => Size(k)).filter(k => not (k == 2 and is_held) and point[k] != 1.0)
 
   counting = responses.filter(one => {
@@ -28,10 +28,10 @@ test "a nested survey's peak, log-likelihood and errors are the textbook's" {
   mean = counting.sum(one => one.factor) / F64(counting.size)
   expect fit.log_likelihood.is_near(textbook.survey_sum(fit.model, responses) / mean, 1e-9)
   for k in moving {
-    expect (textbook.slope(responses, point, k, survey.model) / mean).is_near(0.0, 0.01)
+    expect (textbook.slope(responses, point, k, trips.model) / mean).is_near(0.0, 0.01)
   }
 
-  covariance = textbook.covariance(responses, point, moving, survey.model)
+  covariance = textbook.covariance(responses, point, moving, trips.model)
   for k, found in fit.estimates.values() {
     expect (found.standard_error is not none) == moving.has(k)
     if moving.find(k) is some(at) {
@@ -54,8 +54,8 @@ test "with repeated answers, a survey's errors match the real spread, and ordina
   for round in 0..60 {
     responses = List
       .filled_by(100, person => {
-        tastes = survey.model([-0.05 + 0.05 * rng.normal(), -0.2, 0.5, 1.0, 1.0])
-        survey.draw_from(tastes, u16(100 * round + person), 10)
+        tastes = trips.model([-0.05 + 0.05 * rng.normal(), -0.2, 0.5, 1.0, 1.0])
+        trips.draw_from(tastes, u16(100 * round + person), 10)
           .map(record => Response { record, respondent: "{person}" })
       })
       .flat_map(own => own)

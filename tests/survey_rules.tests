@@ -3,7 +3,7 @@
 
 import choices { Design, Fit, FitError, Gaps, Nest, Option, Record, Response }
 import random
-import ./survey
+import ./helpers/trips
 
 pub const nested = Design {
   attributes: ["x", "y"],
@@ -163,7 +163,7 @@ test "whole factors give the estimates or the failure that copies give an ordina
 // Three equal shares put the peak at exactly 1, where rounding gives the slope either sign.
 test "a dissimilarity that stops at 1 is taken as known, however the factors round" {
   nest = Nest { name: "ab", members: ["a", "b"] }
-  records = survey.tally(["a", "b", "c"].map(name => Option { name }), [1, 1, 1])
+  records = trips.tally(["a", "b", "c"].map(name => Option { name }), [1, 1, 1])
   part = 0.01 * F64(each(1..100))
   responses =
     records.flat_map(record => [part, 1.0 - part].map(factor => Response { record, factor }).list())

@@ -1,7 +1,7 @@
 // Parameters that only a survey's filled values could tell apart.
 
 import choices { Design, FitError, Option, Record, Response }
-import ./drivers
+import ./helpers/drivers
 import ./survey_cases { weights }
 import ./survey_rules { outcome }
 

@@ -1,4 +1,4 @@
-// Made-up surveys for the tests of fitting.
+// Ordinary records of made-up trips by five modes, drawn from a known model.
 
 import choices { Design, Model, Nest, Option, Record }
 import random

@@ -1,7 +1,7 @@
 // The six records of the README's first example, as a survey.
 
 import choices { Design, Option, Record, Response }
-import ./survey
+import ./trips
 
 pub const design = Design { attributes: ["minutes", "dollars"] }
 
@@ -13,7 +13,7 @@ pub fn roads(toll: F64) -> List<Option> {
 }
 
 pub fn records() -> List<Record> {
-  survey.tally(roads(2.0), [1, 1]) + survey.tally(roads(4.0), [3, 1])
+  trips.tally(roads(2.0), [1, 1]) + trips.tally(roads(4.0), [3, 1])
 }
 
 pub fn with_factors(factors: [F64]) -> List<Response> {
