@@ -1,16 +1,16 @@
 import choices { Design, Estimate, Fit, Model, Nest, Option, Parameter }
+import ./helpers/build { revised, tally }
+import ./helpers/results { error_of }
 import ./helpers/trips
 
 fn estimate(fit: Fit, parameter: Parameter) -> Estimate {
   fit.estimates.get(parameter) else panic("the design has this parameter")
 }
 
-fn error_of(found: Estimate) -> F64 { found.standard_error else panic("it was estimated") }
-
 test "two options give the log of the odds ratio, with Woolf's standard error" {
   plain = Option { name: "plain", attributes: [0.0] }
-  records = trips.tally([Option { name: "new", attributes: [0.0] }, plain], [10, 30])
-    + trips.tally([Option { name: "new", attributes: [5.0] }, plain], [25, 15])
+  records = tally([Option { name: "new", attributes: [0.0] }, plain], [10, 30])
+    + tally([Option { name: "new", attributes: [5.0] }, plain], [25, 15])
   fit = choices.fit(Design { attributes: ["discount"], constants: ["new"] }, records)
 
   discount = estimate(fit, :weight("discount"))
@@ -45,7 +45,7 @@ test "over many surveys, estimates miss the truth by about their standard errors
 test "a trade-off's standard error agrees with refitting in generalized cost" {
   records = trips.draw(1, 200)
   rate = choices.fit(trips.design, records).trade_off("minutes", "dollars")
-  refit = choices.fit(trips.design, trips.revised(records, (option, _) => {
+  refit = choices.fit(trips.design, revised(records, (option, _) => {
     [option.attributes[0], option.attributes[1] + rate.value * option.attributes[0]]
   }))
 
@@ -55,7 +55,7 @@ test "a trade-off's standard error agrees with refitting in generalized cost" {
 }
 
 test "what's held, or stops at its limit, has no standard error" {
-  records = trips.tally(["a", "b", "c"].map(name => Option { name }), [5, 5, 1])
+  records = tally(["a", "b", "c"].map(name => Option { name }), [5, 5, 1])
   nest = Nest { name: "ab", members: ["a", "b"] }
   design = Design { attributes: [], constants: ["c"], nests: [nest], held: [(:constant("c"), 0.1)] }
   expect choices.fit(design, records).estimates.values() == [
@@ -76,7 +76,7 @@ test "a fit's trade-off has the sign of its ratio, and an error that has none" {
   (time_unit, money_unit) = (each(1.0, -60.0), each(1.0, -0.01))
   records = trips.draw(1, 100)
   plain = choices.fit(trips.design, records).trade_off("minutes", "dollars")
-  fit = choices.fit(trips.design, trips.revised(records, (option, _) => {
+  fit = choices.fit(trips.design, revised(records, (option, _) => {
     [option.attributes[0] / time_unit, option.attributes[1] / money_unit]
   }))
 

@@ -1,11 +1,13 @@
 import choices { Design, FitError, ModelError, Nest, Option, Record, Rejection }
-import ./helpers/trips
+import ./helpers/build { priced, revised, tally }
+import ./helpers/results { point_of }
 import ./helpers/textbook
+import ./helpers/trips
 
 test "constants alone reproduce the observed shares" {
   menu = ["car", "bus", "walk"].map(name => Option { name })
   design = Design { attributes: [], constants: ["car", "bus"] }
-  model = choices.fit(design, trips.tally(menu, [12, 6, 2])).model
+  model = choices.fit(design, tally(menu, [12, 6, 2])).model
   expect model.constant("car").is_near(6.0.ln(), 1e-10)
   expect model.constant("bus").is_near(3.0.ln(), 1e-10)
 }
@@ -18,7 +20,7 @@ test "no nearby model is likelier, by the textbook's formula" {
 
   for k in 0..5 {
     for nudge in [-1e-5, 1e-5] {
-      var point = trips.point_of(fit.model)
+      var point = point_of(fit.model)
       point[k] += nudge
       if k >= 3 and point[k] > 1.0 { continue }
       expect textbook.log_likelihood(trips.model(point), records) < fit.log_likelihood
@@ -29,7 +31,7 @@ test "no nearby model is likelier, by the textbook's formula" {
 test "units, offsets and order don't change the fit" {
   unit = each(1e-200, 1.0 / 60.0, -1e200)
   records = trips.draw(1, 200)
-  converted = trips.revised(records, (option, index) => {
+  converted = revised(records, (option, index) => {
     [option.attributes[0] * unit, option.attributes[1] + 1e12 * F64(index)]
   })
 
@@ -37,8 +39,8 @@ test "units, offsets and order don't change the fit" {
     Record { options: record.options.reversed(), chosen: 4 - record.chosen }
   })
 
-  expected = trips.point_of(choices.fit(trips.design, records).model)
-  var point = trips.point_of(choices.fit(trips.design, backward).model)
+  expected = point_of(choices.fit(trips.design, records).model)
+  var point = point_of(choices.fit(trips.design, backward).model)
   point[0] *= unit
   for k, value in point { expect value.is_near(expected[k], 1e-9) }
 }
@@ -50,9 +52,9 @@ test "an option that's unavailable, or absurdly dear, doesn't change the fit" {
     Option { name: "ferry", attributes: [999_999_999.0, 999_999_999.0] },
   )
   var records = trips.draw(2, 150)
-  expected = trips.point_of(choices.fit(trips.design, records).model)
+  expected = point_of(choices.fit(trips.design, records).model)
   for index in 0..each(1, 150) { records[index].options.push(extra) }
-  for k, value in trips.point_of(choices.fit(trips.design, records).model) {
+  for k, value in point_of(choices.fit(trips.design, records).model) {
     expect value.is_near(expected[k], 1e-9)
   }
 }
@@ -86,9 +88,9 @@ test "a fit needs records and a sound design" {
 test "holding one parameter at its estimate leaves the others at theirs" {
   held = each(0..5)
   records = trips.draw(4, 150)
-  expected = trips.point_of(choices.fit(trips.design, records).model)
+  expected = point_of(choices.fit(trips.design, records).model)
   design = Design { ..trips.design, held: [(trips.design.parameters()[held], expected[held])] }
-  point = trips.point_of(choices.fit(design, records).model)
+  point = point_of(choices.fit(design, records).model)
   expect point[held] == expected[held]
   for k, value in point { expect value.is_near(expected[k], 1e-9) }
 }
@@ -122,12 +124,7 @@ test "units don't decide which of two peaks is found" {
     ([1.0, 0.0, 2.0], 2),
     ([0.0, 1.0, 0.0], 1),
     ([0.0, 1.0, 0.0], 1),
-  ].map(((xs, chosen)) => {
-    Record {
-      options: List.filled_by(3, at => Option { name: "{at}", attributes: [xs[at] * unit] }),
-      chosen,
-    }
-  })
+  ].map(((xs, chosen)) => Record { options: priced(xs.map(x => x * unit)), chosen })
 
   design = Design { attributes: ["x"], nests: [Nest { name: "pair", members: ["0", "1"] }] }
   expect choices.fit(design, records).log_likelihood.is_near(-2.8156417269, 1e-9)
@@ -154,8 +151,8 @@ test "a record with one available option changes nothing" {
 }
 
 test "options of one name share a constant and a nest" {
-  records = trips.tally(["car", "bus"].map(name => Option { name }), [1, 2])
-    + trips.tally(["bus", "car", "bus"].map(name => Option { name }), [2, 1, 1])
+  records = tally(["car", "bus"].map(name => Option { name }), [1, 2])
+    + tally(["bus", "car", "bus"].map(name => Option { name }), [2, 1, 1])
   design = Design {
     attributes: [],
     constants: ["bus"],
@@ -170,7 +167,7 @@ test "options of one name share a constant and a nest" {
 }
 
 test "a constant goes to just the options of its name" {
-  records = trips.tally(["bus", "bus 2", "Bus"].map(name => Option { name }), [6, 1, 3])
+  records = tally(["bus", "bus 2", "Bus"].map(name => Option { name }), [6, 1, 3])
   model = choices.fit(Design { attributes: [], constants: ["bus"] }, records).model
   expect model.constant("bus").is_near(3.0.ln(), 1e-10)
 }

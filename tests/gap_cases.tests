@@ -2,7 +2,7 @@
 
 import choices { Design, Field, Fit, FitError, MenuError, Option, Record, Response }
 import ./helpers/drivers
-import ./survey_cases { errors, weights }
+import ./helpers/results { errors, weights }
 
 const blank = F64.nan()
 

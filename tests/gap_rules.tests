@@ -1,10 +1,11 @@
 // The rules that must hold of filling, and a plain version of it that's worked from its definition.
 
-import choices { Design, Estimate, Field, FitError, Option, Record, Response }
+import choices { Design, Estimate, Field, Option, Record, Response }
 import math
 import random
-import ./survey_rules { Outcome, expect_alike, nested, outcome }
+import ./helpers/results { Outcome, expect_alike, outcome }
 import ./helpers/textbook
+import ./helpers/tiny { nested }
 
 // Menus have one to four options, whose names may repeat. Some records have a factor of 0.
 fn draw(seed: Int, blank_chance: F64) -> List<Response> {

@@ -2,8 +2,9 @@
 
 import choices { Design, Model, Response }
 import random
-import ./helpers/trips
+import ./helpers/results { point_of }
 import ./helpers/textbook
+import ./helpers/trips
 
 const constants: List<Text> = ["car", "bus", "train"]
 
@@ -27,7 +28,7 @@ test "whatever is held, in any order, the rest have the textbook's peak and erro
   rng.shuffle(edit design.held)
   responses = trips.draw_from(model_at(truth), u16(seed), 300).map(record => Response { record })
   fit = choices.fit_survey(design, responses)
-  point = trips.point_of(fit.model)
+  point = point_of(fit.model)
   expect fit.log_likelihood.is_near(textbook.survey_sum(fit.model, responses), 1e-9)
 
   moving = List.filled_by(7, k => Size(k)).filter(k => not is_held[k] and point[k] != 1.0)

@@ -1,12 +1,14 @@
 // Records that don't settle the parameters that they're asked for.
 
 import choices { Design, FitError, ModelError, Nest, Option, Record }
+import ./helpers/build { priced, revised, tally }
+import ./helpers/results { point_of }
 import ./helpers/trips
 
 // Income differs between menus, and wifi only between available and unavailable options.
 fn with_income_and_wifi() -> (Design, List<Record>) {
   design = Design { ..trips.design, attributes: ["minutes", "dollars", "income", "wifi"] }
-  records = trips.revised(trips.draw(1, 150), (option, index) => {
+  records = revised(trips.draw(1, 150), (option, index) => {
     option.attributes + [F64(index), if option.is_available { 0.1 } else { 1.0 }]
   })
 
@@ -45,14 +47,14 @@ test "nothing differs in menus of one option" {
 test "holding those weights lets the rest be fitted" {
   (design, records) = with_income_and_wifi()
   holding = Design { ..design, held: [(:weight("income"), 0.0), (:weight("wifi"), 0.3)] }
-  expected = trips.point_of(choices.fit(trips.design, trips.draw(1, 150)).model)
-  point = trips.point_of(choices.fit(holding, records).model)
+  expected = point_of(choices.fit(trips.design, trips.draw(1, 150)).model)
+  point = point_of(choices.fit(holding, records).model)
   expect point[2..4] == [0.0, 0.3]
   for k, value in point[..2] + point[4..] { expect value.is_near(expected[k], 1e-10) }
 }
 
 test "an attribute that's a sum of others is named with them, and no more" {
-  records = trips.revised(trips.draw(1, 150), (option, _) => {
+  records = revised(trips.draw(1, 150), (option, _) => {
     option.attributes + [option.attributes[0] / 3.0 + option.attributes[1] * 0.1]
   })
 
@@ -65,7 +67,7 @@ test "an attribute that's a sum of others is named with them, and no more" {
 }
 
 test "one option has to go without a constant" {
-  records = trips.tally([Option { name: "a" }, Option { name: "b" }], [3, 4])
+  records = tally([Option { name: "a" }, Option { name: "b" }], [3, 4])
   design = Design { attributes: [], constants: ["a", "b"] }
   expect choices.fit(design, records) fails FitError.confounded([:constant("a"), :constant("b")])
 }
@@ -81,7 +83,7 @@ test "a nest of everything only rescales the weights" {
 }
 
 test "one menu can't tell a nest from its members' constants" {
-  records = trips.tally(["a", "b", "c"].map(name => Option { name }), [3, 4, 5])
+  records = tally(["a", "b", "c"].map(name => Option { name }), [3, 4, 5])
   nest = Nest { name: "ab", members: ["a", "b"] }
   design = Design { attributes: [], constants: ["a", "b"], nests: [nest] }
   expect choices.fit(design, records) fails FitError.confounded([
@@ -107,47 +109,41 @@ test "a misspelled name and a nest of one are caught" {
 }
 
 test "an attribute that only ever marks the chosen option has no finite weight" {
-  var records = trips.revised(trips.draw(1, 100), (option, _) => option.attributes + [0.0])
+  var records = revised(trips.draw(1, 100), (option, _) => option.attributes + [0.0])
   records[5].options[records[5].chosen].attributes[2] = 1.0
   design = Design { ..trips.design, attributes: ["minutes", "dollars", "coupon"] }
   expect choices.fit(design, records) fails FitError.unbounded([:weight("coupon")])
 }
 
 test "a baseline that nobody chose leaves the other constants without a bound" {
-  records = trips.tally(["a", "b", "c"].map(name => Option { name }), [3, 40, 0])
+  records = tally(["a", "b", "c"].map(name => Option { name }), [3, 40, 0])
   design = Design { attributes: [], constants: ["a", "b"] }
   expect choices.fit(design, records) fails FitError.unbounded([:constant("a"), :constant("b")])
 }
 
-fn priced(prices: [F64]) -> List<Option> {
-  List.filled_by(prices.size, at => Option { name: "{at}", attributes: [prices[at]] })
-}
-
 test "one choice of a slightly dearer option is enough to bound the weight of price" {
   design = Design { attributes: ["price"] }
-  thrifty = trips.tally(priced([1.0, 2.0]), [50, 0])
+  thrifty = tally(priced([1.0, 2.0]), [50, 0])
   expect choices.fit(design, thrifty) fails FitError.unbounded([:weight("price")])
 
   // At the peak, 50 * exp(weight) is very nearly 1e-9 / 2.
-  model = choices.fit(design, thrifty + trips.tally(priced([0.0, 1e-9]), [0, 1])).model
+  model = choices.fit(design, thrifty + tally(priced([0.0, 1e-9]), [0, 1])).model
   expect model.weights[0].1.is_near(1e-11.ln(), 1e-6)
 }
 
 test "a nest collapses if its best member always wins, or if a second member draws nobody" {
   design = Design { attributes: ["price"], nests: [Nest { name: "pair", members: ["1", "2"] }] }
-  pairs = trips.tally(priced([1.0, 2.0]), [20, 10])
-  triples = each(
-    trips.tally(priced([1.0, 1.0, 2.0]), [10, 10, 0]),
-    trips.tally(priced([1.0, 1.0, 1.0]), [12, 4, 4]),
-  )
+  pairs = tally(priced([1.0, 2.0]), [20, 10])
+  triples =
+    each(tally(priced([1.0, 1.0, 2.0]), [10, 10, 0]), tally(priced([1.0, 1.0, 1.0]), [12, 4, 4]))
   expect choices.fit(design, pairs + triples) fails FitError.collapsed([:dissimilarity("pair")])
 }
 
 test "numbers that would overflow are refused" {
   records = each(
-    trips.tally(priced([-1e308, 1e308]), [3, 1]),
-    trips.tally(priced([0.0, 5e-324]), [3, 1]),
-    trips.tally(priced([0.0, 1.0, 2.0, 1e200]), [3, 1, 1, 0]),
+    tally(priced([-1e308, 1e308]), [3, 1]),
+    tally(priced([0.0, 5e-324]), [3, 1]),
+    tally(priced([0.0, 1.0, 2.0, 1e200]), [3, 1, 1, 0]),
   )
   expect choices.fit(Design { attributes: ["price"] }, records) fails FitError.too_extreme([
     :weight("price"),
@@ -156,7 +152,7 @@ test "numbers that would overflow are refused" {
 
 // The held weight makes each choice so sure that floats can't see what the constant does.
 test "a likelihood that's all but flat gives no number" {
-  records = trips.tally(priced([1.0, 2.0]), [1, 0]) + trips.tally(priced([2.0, 1.0]), [0, 1])
+  records = tally(priced([1.0, 2.0]), [1, 0]) + tally(priced([2.0, 1.0]), [0, 1])
   design = Design {
     attributes: ["price"],
     constants: ["1"],
@@ -174,32 +170,32 @@ fn fares(train: F64, car: F64) -> List<Option> {
 }
 
 fn commuters(train: F64) -> List<Record> {
-  trips.tally(fares(train, 5.0), [4, 3, 3])
-    + trips.tally(fares(train, 8.0), [5, 4, 1])
-    + trips.tally(fares(train, 8.0)[..2], [5, 4])
+  tally(fares(train, 5.0), [4, 3, 3])
+    + tally(fares(train, 8.0), [5, 4, 1])
+    + tally(fares(train, 8.0)[..2], [5, 4])
 }
 
 test "two fares that differ by rounding don't confound the constants" {
   design = Design { attributes: ["fare"], constants: ["bus", "train"] }
-  expected = trips.point_of(choices.fit(design, commuters(3.3)).model)
-  point = trips.point_of(choices.fit(design, commuters(1.1 + 2.2)).model)
+  expected = point_of(choices.fit(design, commuters(3.3)).model)
+  point = point_of(choices.fit(design, commuters(1.1 + 2.2)).model)
   for k, value in point { expect value.is_near(expected[k], 1e-9) }
 }
 
 test "a difference whose square is almost zero doesn't confound a weight" {
-  records = trips.tally(priced([1.0, 0.0]), [3, 1]) + trips.tally(priced([1e-157, 0.0]), [1, 0])
+  records = tally(priced([1.0, 0.0]), [3, 1]) + tally(priced([1e-157, 0.0]), [1, 0])
   model = choices.fit(Design { attributes: ["price"] }, records).model
   expect model.weights[0].1.is_near(3.0.ln(), 1e-10)
 }
 
 test "the constant of a very dear option that nobody chose is named as unbounded" {
   design = Design { attributes: ["price"], constants: ["2"], held: [(:weight("price"), -1.0)] }
-  records = trips.tally(priced([1.0, 2.0, 9999.0]), [3, 1, 0])
+  records = tally(priced([1.0, 2.0, 9999.0]), [3, 1, 0])
   expect choices.fit(design, records) fails FitError.unbounded([:constant("2")])
 }
 
 test "a constant with no bound gets no number, however far behind the chosen option is" {
   design = Design { attributes: ["price"], constants: ["2"], held: [(:weight("price"), -1.0)] }
-  records = trips.tally(priced([9_999_999.0, 1.0, 2.0]), [1, 0, 0])
+  records = tally(priced([9_999_999.0, 1.0, 2.0]), [1, 0, 0])
   expect choices.fit(design, records) fails FitError.unbounded([:constant("2")])
 }

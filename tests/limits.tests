@@ -1,18 +1,14 @@
 // Records on each side of the line between an answer and a failure.
 
 import choices { Design, FitError, Model, Nest, Option, Record }
-import ./helpers/trips
+import ./helpers/build { priced, tally }
 import ./helpers/textbook
 
 const pair = Nest { name: "pair", members: ["0", "1"] }
 const nested = Design { attributes: ["x"], nests: [pair] }
 
-fn menu(xs: [F64]) -> List<Option> {
-  List.filled_by(xs.size, at => Option { name: "{at}", attributes: [xs[at]] })
-}
-
 fn to_records(rows: [([Int; 3], Int)]) -> List<Record> {
-  rows.map(((xs, chosen)) => Record { options: menu(xs.map(x => F64(x))), chosen })
+  rows.map(((xs, chosen)) => Record { options: priced(xs.map(x => F64(x))), chosen })
 }
 
 test "a peak that's easy to miss is found, and no point of a grid is likelier" {
@@ -51,7 +47,7 @@ test "a slope that flattens toward zero isn't taken for a peak" {
 // Odds of 3 to 1 within the nest mean that the gap in utility is ln 3 times the dissimilarity.
 fn fit_dissimilarity(truth: F64) -> F64 {
   design = Design { ..nested, held: [(:weight("x"), truth * 3.0.ln())] }
-  choices.fit(design, trips.tally(menu([1.0, 0.0]), [3, 1])).model.nests[0].1
+  choices.fit(design, tally(priced([1.0, 0.0]), [3, 1])).model.nests[0].1
 }
 
 test "a dissimilarity collapses below 0.0001, and not above it" {
@@ -63,7 +59,7 @@ test "a dissimilarity collapses below 0.0001, and not above it" {
 // Has an option with these attributes win and lose against one whose attributes are all zero.
 fn duel(attributes: [F64], wins: Size, losses: Size) -> List<Record> {
   plain = Option { name: "plain", attributes: attributes.map(_ => 0.0) }
-  trips.tally([Option { name: "other", attributes }, plain], [wins, losses])
+  tally([Option { name: "other", attributes }, plain], [wins, losses])
 }
 
 test "attributes are confounded if they agree to six digits, and not if to four" {
@@ -121,8 +117,8 @@ test "a constant is at its peak however far behind the chosen options are" (
 ) {
   (ups, downs) = (1 + Int(wins), 1 + Int(losses))
   price = 10.0.powi(digits)
-  records = trips.tally(menu([price, 0.0]), [ups, 0])
-    + trips.tally(menu([0.0, 0.0, price]), [0, 0, ups + downs])
+  records =
+    tally(priced([price, 0.0]), [ups, 0]) + tally(priced([0.0, 0.0, price]), [0, 0, ups + downs])
   design = Design { attributes: ["x"], constants: ["0"], held: [(:weight("x"), -1.0)] }
   expect choices.fit(design, records).model
     .constant("0")
@@ -134,14 +130,14 @@ fn all_held(dissimilarity: F64) -> Design {
 }
 
 test "a held dissimilarity is refused if it's small enough to lose digits" {
-  records = trips.tally(menu([0.0, 0.0, 0.0]), [1, 0, 0])
+  records = tally(priced([0.0, 0.0, 0.0]), [1, 0, 0])
   expect choices.fit(all_held(3e-308), records).log_likelihood.is_near(0.25.ln(), 1e-12)
   expect choices.fit(all_held(5e-324), records) fails FitError.too_extreme([:dissimilarity("pair")])
 }
 
 test "at any held dissimilarity, the log-likelihood is that of the predicted share" {
   dissimilarity = 1.0.ldexp(-each(0..=1074))
-  records = trips.tally(menu([0.0, 0.0, 1.0]), [1, 0, 0])
+  records = tally(priced([0.0, 0.0, 1.0]), [1, 0, 0])
   fit = choices.fit(all_held(dissimilarity), records) catch FitError(:too_extreme(_)) {
     expect dissimilarity < 3e-308
     return

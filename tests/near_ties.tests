@@ -2,7 +2,8 @@
 
 import choices { Design, Option, Record }
 import random
-import ./helpers/trips
+import ./helpers/build { tally }
+import ./helpers/results { point_of }
 
 type Mode = bus | train | car
 
@@ -17,15 +18,15 @@ fn draw(seed: u16, gap: F64, pair_count: Size) -> List<Record> {
     })
 
     menu = if at < 8 { options[..] } else { options[..2] }
-    records += trips.tally(menu, menu.map(_ => Size(rng.between(1, 3))))
+    records += tally(menu, menu.map(_ => Size(rng.between(1, 3))))
   }
 
   records
 }
 
 fn expect_same_fit(design: Design, records: [Record], tied: [Record]) {
-  expected = trips.point_of(choices.fit(design, tied).model)
-  for k, value in trips.point_of(choices.fit(design, records).model) {
+  expected = point_of(choices.fit(design, tied).model)
+  for k, value in point_of(choices.fit(design, records).model) {
     expect value.is_near(expected[k], 1e-7)
   }
 }
@@ -51,6 +52,6 @@ test "a near-tie of any size counts for as little as a tie" {
   for digits in 12..=323 {
     gap = 0.1.powi(digits)
     options = [gap, 0.0].map(x => Option { name: "bus", attributes: [x, -3.0 * x] })
-    expect_same_fit(design, records + trips.tally(options, [1, 0]), records)
+    expect_same_fit(design, records + tally(options, [1, 0]), records)
   }
 }

@@ -1,7 +1,8 @@
 // Surveys of a few menus, whose likelihood often has more than one peak.
 
-import choices { Design, FitError, Nest, Option, Record }
+import choices { Design, FitError, Nest, Record }
 import random
+import ./helpers/build { priced, to_record }
 import ./helpers/trips
 
 const design = Design { attributes: ["x"], nests: [Nest { name: "pair", members: ["0", "1"] }] }
@@ -12,8 +13,7 @@ fn draw(seed: Int) -> List<Record> {
   List.filled_by(4, _ => {
     xs = List.filled_by(3, _ => rng.normal())
     better = if xs[0] > xs[1] { 0 } else { 1 }
-    options = List.filled_by(3, at => Option { name: "{at}", attributes: [xs[at]] })
-    Record { options, chosen: if rng.chance(0.7) { better } else { rng.below(3) } }
+    Record { options: priced(xs), chosen: if rng.chance(0.7) { better } else { rng.below(3) } }
   })
 }
 
@@ -33,14 +33,6 @@ test "asking more people the same questions, with the same answers, finds the sa
 }
 
 const wider = Design { ..design, attributes: ["x", "y"], constants: ["0"] }
-
-fn to_record(values: [(Int, Int)], chosen: Int) -> Record {
-  options = List.filled_by(values.size, at => {
-    Option { name: "{at}", attributes: [F64(values[at].0), F64(values[at].1)] }
-  })
-
-  Record { options, chosen }
-}
 
 // There's a peak of -6.62 at a dissimilarity of 0.54, but 0.001 gives -5.92, and less gives more.
 test "a peak isn't the answer if the likelihood is higher toward a collapse" {

@@ -3,9 +3,9 @@
 import choices { Design, Estimate, Fit, Model, Nest, Option, Record, Response }
 import random
 import ./helpers/drivers
-import ./helpers/trips
-import ./survey_cases { errors, weights }
+import ./helpers/results { errors, point_of, weights }
 import ./helpers/textbook
+import ./helpers/trips
 
 test "records with the empty name are each a person, and those named by a space are one" {
   (name, expected): (Text?, List<Text>) = each(
@@ -33,7 +33,7 @@ test "the errors are the textbook's, however the names are spelled or left out" 
   })
 
   fit = choices.fit_survey(Design { attributes: ["minutes", "dollars"] }, responses)
-  covariance = textbook.covariance(responses, trips.point_of(fit.model), [0, 1], weighing)
+  covariance = textbook.covariance(responses, point_of(fit.model), [0, 1], weighing)
   for k, found in fit.estimates.values() {
     expect ((try found.standard_error) / covariance[k][k].sqrt()).is_near(1.0, 1e-4)
   }

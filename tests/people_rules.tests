@@ -1,9 +1,9 @@
 // Surveys in which some parameters rest on very few people, against the rule in its own words.
 
-import choices { Design, Nest, Option, Parameter, Record, Response }
+import choices { Design, Nest, Option, Parameter, Response }
 import random
-import ./helpers/trips
-import ./survey_rules { outcome }
+import ./helpers/build { tally }
+import ./helpers/results { outcome }
 import ./helpers/textbook
 
 const design = Design {
@@ -20,7 +20,7 @@ const respondents: List<Text?> = ["Gil", "Gil", "Gil", "Gil", "Hal", "", none]
 fn draw(seed: Int) -> List<Response> {
   var rng = random.new(seed)
   common = [0.0, 1.0].map(x => Option { name: "car", attributes: [x, 0.0] })
-  var responses = trips.tally(common, [14, 6]).map(record => Response { record })
+  var responses = tally(common, [14, 6]).map(record => Response { record })
   for _ in 0..rng.between(3, 6) {
     options = List.filled_by(rng.between(2, 4), _ => {
       rare = if rng.chance(0.1) { F64.nan() } else { F64(Int(rng.chance(0.2))) }
@@ -30,7 +30,7 @@ fn draw(seed: Int) -> List<Response> {
 
     counts = options.map(option => Size(if option.is_available { rng.between(1, 3) } else { 0 }))
     (factor, respondent) = (F64(rng.below(6)), respondents[rng.below(respondents.size)])
-    responses += trips.tally(options, counts).map(record => Response { record, factor, respondent })
+    responses += tally(options, counts).map(record => Response { record, factor, respondent })
   }
 
   rng.shuffle(edit responses)

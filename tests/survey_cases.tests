@@ -2,17 +2,9 @@
 
 import choices { Design, Fit, FitError, Nest, Option, Record, Response }
 import ./helpers/drivers
+import ./helpers/results { errors, weights }
 
 fn fit(responses: [Response]) -> Fit { choices.fit_survey(drivers.design, responses) }
-
-pub fn weights(found: Fit) -> List<Text> { found.model.weights.map(pair => pair.1.to_fixed(6)) }
-
-// The last is the error of a minute's worth.
-pub fn errors(found: Fit) -> List<Text> {
-  (found.estimates.values() + [found.trade_off("minutes", "dollars")]).map(
-    estimate => estimate.standard_error.map(error => error.to_fixed(5)) else "none"
-  )
-}
 
 fn answered_by(names: [Str]) -> List<Response> {
   List.filled_by(6, at => Response { record: drivers.records()[at], respondent: Text(names[at]) })

@@ -2,10 +2,9 @@
 
 import choices { Design, Estimate, Response }
 import random
-import ./helpers/trips
+import ./helpers/results { error_of, point_of }
 import ./helpers/textbook
-
-fn error_of(found: Estimate) -> F64 { found.standard_error else panic("it was estimated") }
+import ./helpers/trips
 
 test "a nested survey's peak, log-likelihood and errors are the textbook's" {
   (seed, ratio, is_held) = (each(0..4), each(5.0, 1e6), each(false, true))
@@ -18,7 +17,7 @@ test "a nested survey's peak, log-likelihood and errors are the textbook's" {
   var design = trips.design
   if is_held { design.held = [(:constant("car"), 0.4)] }
   fit = choices.fit_survey(design, responses)
-  point = trips.point_of(fit.model)
+  point = point_of(fit.model)
   moving = List.filled_by(5, k => Size(k)).filter(k => not (k == 2 and is_held) and point[k] != 1.0)
 
   counting = responses.filter(one => {

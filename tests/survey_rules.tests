@@ -1,29 +1,11 @@
 // The rules that must hold of every survey. Tiny ones test them hardest, since they're full of
 // ties, rival peaks and reasons to have no answer.
 
-import choices { Design, Fit, FitError, Gaps, Nest, Option, Record, Response }
+import choices { Design, Nest, Option, Record, Response }
 import random
-import ./helpers/trips
-
-pub const nested = Design {
-  attributes: ["x", "y"],
-  nests: [Nest { name: "pair", members: ["0", "1"] }],
-}
-
-pub fn to_record(values: [(Int, Int)], chosen: Int) -> Record {
-  options = List.filled_by(values.size, at => {
-    Option { name: "{at}", attributes: [F64(values[at].0), F64(values[at].1)] }
-  })
-
-  Record { options, chosen }
-}
-
-pub fn tiny_records(seed: Int) -> List<Record> {
-  var rng = random.new(seed)
-  List.filled_by(rng.between(4, 9), _ => {
-    to_record(List.filled_by(3, _ => (rng.below(10), rng.below(10))), rng.below(3))
-  })
-}
+import ./helpers/build { tally, to_record }
+import ./helpers/results { expect_alike, expect_near, ordinary_outcome, outcome }
+import ./helpers/tiny { nested, tiny_records }
 
 // A few people give two answers, which aren't side by side.
 fn tiny_survey(seed: Int) -> List<Response> {
@@ -32,43 +14,6 @@ fn tiny_survey(seed: Int) -> List<Response> {
   List.filled_by(records.size, at => {
     Response { record: records[at], factor: 0.2 + rng.float(), respondent: "{at % 6}" }
   })
-}
-
-pub type Outcome = fitted(Fit) | refused(FitError)
-
-pub fn outcome(design: Design, responses: [Response], gaps: Gaps = :reject) -> Outcome {
-  :fitted(choices.fit_survey(design, responses, gaps) catch FitError(reason) {
-    return :refused(reason)
-  })
-}
-
-pub fn ordinary_outcome(design: Design, records: [Record]) -> Outcome {
-  :fitted(choices.fit(design, records) catch FitError(reason) { return :refused(reason) })
-}
-
-pub fn Outcome.failure(self) -> FitError? {
-  if self is :refused(reason) { reason } else { none }
-}
-
-pub fn Outcome.values(self) -> List<F64> {
-  if self is :fitted(fit) { fit.estimates.values().map(found => found.value) } else { [] }
-}
-
-fn Outcome.errors(self) -> List<F64> {
-  :fitted(fit) = self else return []
-  fit.estimates.values().map(found => found.standard_error else -1.0)
-}
-
-pub fn expect_near(found: [F64], expected: [F64], tolerance: F64) {
-  expect found.size == expected.size
-  for k, value in found {
-    expect value.is_near(expected[k], tolerance * (1.0 + value.abs()))
-  }
-}
-
-pub fn expect_alike(found: Outcome, expected: Outcome, tolerance: F64) {
-  expect found.failure() == expected.failure()
-  expect_near(found.values() + found.errors(), expected.values() + expected.errors(), tolerance)
 }
 
 test "sound records with a factor of 0 change nothing at all" (seed: u16, place: u8) {
@@ -163,7 +108,7 @@ test "whole factors give the estimates or the failure that copies give an ordina
 // Three equal shares put the peak at exactly 1, where rounding gives the slope either sign.
 test "a dissimilarity that stops at 1 is taken as known, however the factors round" {
   nest = Nest { name: "ab", members: ["a", "b"] }
-  records = trips.tally(["a", "b", "c"].map(name => Option { name }), [1, 1, 1])
+  records = tally(["a", "b", "c"].map(name => Option { name }), [1, 1, 1])
   part = 0.01 * F64(each(1..100))
   responses =
     records.flat_map(record => [part, 1.0 - part].map(factor => Response { record, factor }).list())

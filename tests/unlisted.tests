@@ -1,7 +1,7 @@
 // Designs that name options which no record lists.
 
 import choices { Design, FitError, Nest, Option, Record }
-import ./helpers/trips
+import ./helpers/build { tally }
 
 fn roads(toll: F64) -> List<Option> {
   [
@@ -11,9 +11,7 @@ fn roads(toll: F64) -> List<Option> {
 }
 
 // These are the six records of the README's first example.
-fn drivers() -> List<Record> {
-  trips.tally(roads(2.0), [1, 1]) + trips.tally(roads(4.0), [3, 1])
-}
+fn drivers() -> List<Record> { tally(roads(2.0), [1, 1]) + tally(roads(4.0), [3, 1]) }
 
 fn holding(option: Str, value: F64) -> Design {
   Design {
@@ -75,7 +73,7 @@ data Role { constant: Constant, is_nested: Bool }
 fn commuters() -> List<Record> {
   menu = [Mode.car, Mode.bus, Mode.walk].map(mode => Option { name: mode.name })
   closed = Option { name: "tram", is_available: false }
-  trips.tally(menu, [3, 2, 1]) + trips.tally(menu + [closed], [1, 1, 1])
+  tally(menu, [3, 2, 1]) + tally(menu + [closed], [1, 1, 1])
 }
 
 fn with_roles(roles: [Role]) -> Design {

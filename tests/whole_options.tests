@@ -2,8 +2,7 @@
 
 import choices { Design, FitError, Option, Record, Response }
 import ./helpers/drivers
-import ./survey_cases { weights }
-import ./survey_rules { outcome }
+import ./helpers/results { outcome, weights }
 
 const blank = F64.nan()
 const with_cents = Design { attributes: ["minutes", "dollars", "cents"] }

@@ -2,14 +2,16 @@
 
 import choices { Design, FitError, Nest, Option, Record, Response }
 import random
+import ./helpers/build { revised, tally, to_record }
+import ./helpers/results { expect_near, ordinary_outcome, outcome }
+import ./helpers/tiny { nested, tiny_records }
 import ./helpers/trips
-import ./survey_rules { expect_near, nested, ordinary_outcome, outcome, tiny_records, to_record }
 
 // Adds heavy records that settle a weight of their own, and say nothing of the light ones'.
 fn beside_heavy(light: [Record], ratio: F64, copies: Size) -> List<Response> {
   menu = [1.0, 0.0].map(z => Option { name: "other", attributes: [0.0, 0.0, z] })
-  trips.revised(light, (option, _) => option.attributes + [0.0]).map(record => Response { record })
-    + trips.tally(menu, [3 * copies, copies]).map(record => Response { record, factor: ratio })
+  revised(light, (option, _) => option.attributes + [0.0]).map(record => Response { record })
+    + tally(menu, [3 * copies, copies]).map(record => Response { record, factor: ratio })
 }
 
 const wider = Design { ..nested, attributes: ["x", "y", "z"] }
@@ -44,7 +46,7 @@ test "a weight that rests on very light records is right, until their digits wou
   menu = [to_record([(1, 0), (0, 0)], 0), to_record([(0, 1), (0, 0)], 0)]
   responses = [0, 1].flat_map(at => {
     factor = 10.0.powi(if at == 0 { 300 } else { 300 - digits })
-    trips.tally(menu[at].options, [3, 1]).map(record => Response { record, factor })
+    tally(menu[at].options, [3, 1]).map(record => Response { record, factor })
   })
 
   fit = choices.fit_survey(Design { attributes: ["x", "y"] }, responses) catch FitError(reason) {
@@ -88,8 +90,7 @@ test "a constant that only rounding would settle gets no number" {
 }
 
 test "an attribute that's a sum of others is confounded at any factors" {
-  records =
-    trips.revised(trips.draw(1, 50), (option, _) => option.attributes + [option.attributes.sum()])
+  records = revised(trips.draw(1, 50), (option, _) => option.attributes + [option.attributes.sum()])
   design = Design { attributes: ["minutes", "dollars", "both"], constants: ["car"] }
   ratio = each(1.0, 1e6, 1e300)
   responses = List.filled_by(50, at => Response {

@@ -1,7 +1,7 @@
 // The six records of the README's first example, as a survey.
 
 import choices { Design, Option, Record, Response }
-import ./trips
+import ./build { tally }
 
 pub const design = Design { attributes: ["minutes", "dollars"] }
 
@@ -12,9 +12,7 @@ pub fn roads(toll: F64) -> List<Option> {
   ]
 }
 
-pub fn records() -> List<Record> {
-  trips.tally(roads(2.0), [1, 1]) + trips.tally(roads(4.0), [3, 1])
-}
+pub fn records() -> List<Record> { tally(roads(2.0), [1, 1]) + tally(roads(4.0), [3, 1]) }
 
 pub fn with_factors(factors: [F64]) -> List<Response> {
   List.filled_by(6, at => Response { record: records()[at], factor: factors[at] })

@@ -17,10 +17,6 @@ pub fn model(point: [F64]) -> Model {
   Model.new(weights, [("car", point[2])], [(nests[0], point[3]), (nests[1], point[4])])
 }
 
-pub fn point_of(fitted: Model) -> List<F64> {
-  (fitted.weights + fitted.constants).map(pair => pair.1) + fitted.nests.map(pair => pair.1)
-}
-
 // People with tastes that the design has no constants for.
 pub fn lopsided() -> Model {
   weights: List<(Text, F64)> = [("minutes", -0.02), ("dollars", -0.1)]
@@ -43,20 +39,4 @@ pub fn draw_from(source: Model, seed: u16, count: Size) -> List<Record> {
     chosen = rng.weighted(textbook.shares(source, options)) else panic("an option is available")
     Record { options, chosen }
   })
-}
-
-// Gives each option the attributes that `revise` returns for it and its record's index.
-pub fn revised(records: [Record], revise: fn(Option, Int) -> List<F64>) -> List<Record> {
-  List.filled_by(records.size, index => {
-    options =
-      records[index].options.map(option => Option { ..option, attributes: revise(option, index) })
-    Record { options, chosen: records[index].chosen }
-  })
-}
-
-// Repeats one menu, with each option chosen as often as its count says.
-pub fn tally(options: [Option], counts: [Size]) -> List<Record> {
-  var records = List<Record>()
-  for chosen, count in counts { records.grow_by(count, Record { options, chosen }) }
-  records
 }
