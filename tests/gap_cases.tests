@@ -12,10 +12,8 @@ fn filled(found: Fit) -> List<Text> {
   found.filled.map((field, value) => "{field} is {value.to_fixed(6)}")
 }
 
-fn six() -> List<Response> { drivers.with_factors([1.0; 6]) }
-
 fn seven() -> List<Response> {
-  six() + [Response { record: Record { options: drivers.roads(blank), chosen: 1 } }]
+  drivers.responses() + [Response { record: Record { options: drivers.roads(blank), chosen: 1 } }]
 }
 
 fn chose_first(options: [Option], factor: F64 = 1.0) -> Response {
@@ -27,7 +25,7 @@ fn with_ferry(minutes: F64, dollars: F64) -> List<Option> {
 }
 
 test "gaps are filled only on request, and never for an ordinary fit or a prediction" {
-  var responses = six()
+  var responses = drivers.responses()
   responses[2].record.options[0].attributes[0] = blank
   responses[4].record.options[1].attributes[0] = blank
   expect choices.fit_survey(drivers.design, responses) fails FitError.rejected(all)
@@ -81,7 +79,7 @@ test "gaps with no values fail the fit, and each field is given once" {
     Field { option: "ferry", attribute: "minutes" },
     Field { option: "ferry", attribute: "dollars" },
   )
-  responses = six() + List.filled(2, chose_first(with_ferry(blank, blank)))
+  responses = drivers.responses() + List.filled(2, chose_first(with_ferry(blank, blank)))
   expect fit(responses) fails FitError.unfillable(all) and all == [minutes, dollars]
   expect fit(responses + [chose_first(with_ferry(blank, 3.0))]) fails FitError.unfillable(rest)
     and rest == [minutes]
@@ -95,7 +93,7 @@ test "rejected records come before gaps with no values" {
 test "gaps with no values come after no records, and before every other failure" {
   expect fit([chose_first(with_ferry(blank, blank), 0.0)]) fails FitError.no_records
 
-  // The dollars never differ, the design repeats a name, and no record lists the tram.
+  // Neither attribute differs, the design repeats a name, and no record lists the tram.
   design = Design { attributes: ["x", "x"], constants: ["tram"], held: [(:constant("tram"), 0.0)] }
   responses = [chose_first(with_ferry(blank, each(0.0, blank)))]
   expect choices.fit_survey(design, responses, gaps: :fill) fails FitError.unfillable(all)
@@ -103,7 +101,7 @@ test "gaps with no values come after no records, and before every other failure"
 }
 
 fn with_income() -> List<Response> {
-  var responses = six()
+  var responses = drivers.responses()
   for at in 0..6 {
     for edit option in responses[at].record.options { option.attributes.push(F64(10 * at)) }
   }

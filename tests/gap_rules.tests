@@ -32,12 +32,10 @@ fn on_offer(one: Response) -> List<Option> {
   one.record.options.filter(option => option.is_available)
 }
 
-fn counts(one: Response) -> Bool { one.factor > 0.0 and on_offer(one).size >= 2 }
-
 // It's NaN if there are no values. The sums are of small whole numbers, so they're exact.
 fn plain_mean(responses: [Response], name: Str, at: Int) -> F64 {
   var sum = 0.0, total = 0.0
-  for one in responses.filter(counts) {
+  for one in responses.filter(textbook.counts) {
     for option in on_offer(one) {
       if option.name != name or option.attributes[at].is_nan() { continue }
       sum += one.factor * option.attributes[at]
@@ -56,7 +54,7 @@ fn type_in(responses: [Response], attributes: [Text]) -> (List<Response>, List<(
       for at, attribute in attributes {
         if not option.is_available or not option.attributes[at].is_nan() { continue }
         option.attributes[at] = 0.0
-        if not counts(responses[index]) { continue }
+        if not textbook.counts(responses[index]) { continue }
 
         option.attributes[at] = plain_mean(responses, option.name, at)
         field = Field { option: option.name, attribute }
@@ -69,7 +67,7 @@ fn type_in(responses: [Response], attributes: [Text]) -> (List<Response>, List<(
 }
 
 fn never_differs(responses: [Response], at: Int) -> Bool {
-  responses.filter(counts).all(one => {
+  responses.filter(textbook.counts).all(one => {
     given = on_offer(one).map(option => option.attributes[at]).filter(value => not value.is_nan())
     given.min() == given.max()
   })
@@ -83,7 +81,7 @@ fn expect_as_if_typed(design: Design, responses: [Response]) {
   (typed, means) = type_in(responses, design.attributes)
   found = outcome(design, responses, :fill)
   unfillable = means.filter(pair => pair.1.is_nan()).map(pair => pair.0)
-  hopeless = List
+  never_differing = List
     .filled_by(design.attributes.size, at => at)
     .filter(
       at => not textbook.is_held(:weight(design.attributes[at]), design)
@@ -94,8 +92,8 @@ fn expect_as_if_typed(design: Design, responses: [Response]) {
     expect found.failure() == :no_records
   } else if not unfillable.is_empty() {
     expect found.failure() == :unfillable(unfillable)
-  } else if not hopeless.is_empty() {
-    expect found.failure() == :never_differs(hopeless)
+  } else if not never_differing.is_empty() {
+    expect found.failure() == :never_differs(never_differing)
   } else {
     var expected = outcome(design, typed)
     confounded = textbook.confounded_when_whole(design, responses)

@@ -1,4 +1,4 @@
-import choices { Model, Option, Response, Segment }
+import choices { Model, Option, Segment }
 import random
 import ./helpers/drivers
 import ./helpers/trips
@@ -28,7 +28,7 @@ fn segments(factors: [F64; 3]) -> List<Segment> {
 }
 
 fn drivers_model() -> Model {
-  choices.fit_survey(drivers.design, drivers.records().map(record => Response { record })).model
+  choices.fit_survey(drivers.design, drivers.responses()).model
 }
 
 test "menus count by their factors, of any size, and one of 0 still lists its names" {

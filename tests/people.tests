@@ -53,7 +53,7 @@ fn report(fit: Fit) -> List<Text> { fit.estimates.values().map(in_words) }
 test "a constant that rests on one person has no error" {
   design = Design { ..drivers.design, constants: ["ferry"] }
   menu = [drivers.roads(2.0)[0], Option { name: "ferry", attributes: [40.0, 0.0] }]
-  six = drivers.with_factors([1.0; 6])
+  six = drivers.responses()
   ten = six + answers("Gil", menu, [1, 0, 0, 0])
   absent = answers("Hal", menu, [0]).map(one => Response { ..one, factor: 0.0 })
   expect report(choices.fit_survey(design, ten + absent[..each(0, 1)]))
@@ -67,13 +67,13 @@ test "a constant that rests on one person has no error" {
 test "a dissimilarity that rests on one person has no error" {
   design = Design { ..drivers.design, nests: [Nest { name: "transit", members: ["bus", "train"] }] }
   menu = ["car", "bus", "train"].map(name => Option { name, attributes: [40.0, 0.0] })
-  responses = drivers.with_factors([1.0; 6]) + answers("Gil", menu, [0, 0, 1, 1, 2])
+  responses = drivers.responses() + answers("Gil", menu, [0, 0, 1, 1, 2])
   expect report(choices.fit_survey(design, responses))
     == ["-0.109861 ± 0.32998", "-0.549306 ± 0.98601", "0.584963 ± none"]
 }
 
 test "a weight that rests on one person has no error, and nor do its trade-offs" {
-  var responses = drivers.with_factors([1.0; 6])
+  var responses = drivers.responses()
     + answers("Gil", drivers.roads(2.0) + [Option { name: "ferry", attributes: [35.0, 3.0] }], [
       2, 0, 1, 0,
     ])

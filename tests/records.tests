@@ -35,7 +35,7 @@ test "a survey's bad factors are rejected by index with its other flaws" {
   ]
 }
 
-test "a factor is bad just if it's negative or isn't finite, and old flaws come first" {
+test "a factor is bad just if it's negative or isn't finite, and other flaws come first" {
   (factor, is_bad) = each(
     (0.0, false),
     (-0.0, false),

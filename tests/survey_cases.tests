@@ -11,7 +11,7 @@ fn answered_by(names: [Str]) -> List<Response> {
 }
 
 test "a survey with no factors has the ordinary estimates, and errors of its own" {
-  found = fit(drivers.records().map(record => Response { record }))
+  found = fit(drivers.responses())
   expect weights(found) == ["-0.109861", "-0.549306"]
   expect found.trade_off("minutes", "dollars").value.to_fixed(6) == "0.200000"
   expect errors(found) == ["0.33466", "1.00000", "0.28203"]
@@ -71,8 +71,7 @@ test "a record with a factor of 0 bounds nothing" {
 }
 
 test "an attribute that only differs in a record with a factor of 0 never differs" {
-  var responses =
-    drivers.with_factors([1.0; 6]) + [Response { record: drivers.records()[0], factor: 0.0 }]
+  var responses = drivers.responses() + [Response { record: drivers.records()[0], factor: 0.0 }]
   for edit response in responses {
     for edit option in response.record.options { option.attributes.push(0.0) }
   }
@@ -94,7 +93,7 @@ test "if every factor is 0, there are no records" {
 
 test "a record with a factor of 0 lists its options, but gives them no effect" {
   options = drivers.roads(2.0) + [Option { name: "tram", attributes: [5.0, 0.0] }]
-  plain = drivers.with_factors([1.0; 6])
+  plain = drivers.responses()
   responses = plain + [Response { record: Record { options, chosen: 2 }, factor: 0.0 }]
 
   var design = Design { ..drivers.design, constants: ["tram"] }

@@ -20,10 +20,7 @@ test "a nested survey's peak, log-likelihood and errors are the textbook's" {
   point = point_of(fit.model)
   moving = List.filled_by(5, k => Size(k)).filter(k => not (k == 2 and is_held) and point[k] != 1.0)
 
-  counting = responses.filter(one => {
-    one.factor > 0.0 and one.record.options.count(option => option.is_available) > 1
-  })
-
+  counting = responses.filter(textbook.counts)
   mean = counting.sum(one => one.factor) / F64(counting.size)
   expect fit.log_likelihood.is_near(textbook.survey_sum(fit.model, responses) / mean, 1e-9)
   for k in moving {

@@ -10,7 +10,7 @@ const toll_twice = FitError.confounded([:weight("dollars"), :weight("cents")])
 
 // The six drivers with each toll in cents too, and then some whose cents are blank.
 fn tolls(blank_count: Size) -> List<Response> {
-  var responses = drivers.with_factors([1.0; 6]) + List.filled_by(blank_count, chosen => Response {
+  var responses = drivers.responses() + List.filled_by(blank_count, chosen => Response {
     record: Record { options: drivers.roads(4.0), chosen },
   })
 
@@ -39,7 +39,7 @@ test "a constant that no whole option bears on is fitted" {
   })
 
   design = Design { ..drivers.design, constants: ["ferry"] }
-  fit = choices.fit_survey(design, drivers.with_factors([1.0; 6]) + ferries, :fill)
+  fit = choices.fit_survey(design, drivers.responses() + ferries, :fill)
   expect weights(fit) == ["0.028768", "-0.202733"]
   expect fit.model.constant("ferry").to_fixed(6) == "1.157504"
 }

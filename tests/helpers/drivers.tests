@@ -1,4 +1,4 @@
-// The six records of the README's first example, as a survey.
+// The six records of the README's first example, and surveys that are made from them.
 
 import choices { Design, Option, Record, Response }
 import ./build { tally }
@@ -14,6 +14,8 @@ pub fn roads(toll: F64) -> List<Option> {
 
 pub fn records() -> List<Record> { tally(roads(2.0), [1, 1]) + tally(roads(4.0), [3, 1]) }
 
+pub fn responses() -> List<Response> { records().map(record => Response { record }) }
+
 pub fn with_factors(factors: [F64]) -> List<Response> {
   List.filled_by(6, at => Response { record: records()[at], factor: factors[at] })
 }
@@ -28,10 +30,10 @@ pub fn flawed() -> List<Response> {
 
 // Every record has a gap, and records 1 to 4 each have a flaw as well.
 pub fn flawed_with_gaps() -> List<Response> {
-  var responses = with_factors([1.0, 1.0, 1.0, -1.0, 1.0, 1.0])
-  for edit response in responses { response.record.options[0].attributes[0] = F64.nan() }
-  responses[1].record.options[1].attributes[1] = F64.infinity()
-  responses[2].record.options[0].is_available = false
-  responses[4].record.options[1].attributes.truncate(1)
-  responses
+  var all = with_factors([1.0, 1.0, 1.0, -1.0, 1.0, 1.0])
+  for edit response in all { response.record.options[0].attributes[0] = F64.nan() }
+  all[1].record.options[1].attributes[1] = F64.infinity()
+  all[2].record.options[0].is_available = false
+  all[4].record.options[1].attributes.truncate(1)
+  all
 }

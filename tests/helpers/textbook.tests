@@ -32,12 +32,13 @@ pub fn log_likelihood(model: Model, records: [Record]) -> F64 {
   records.sum(record => shares(model, record.options)[record.chosen].ln())
 }
 
+pub fn counts(one: Response) -> Bool {
+  one.factor > 0.0 and one.record.options.count(option => option.is_available) >= 2
+}
+
 // Each person's records that count. A record with no name, or the empty one, is a person by itself.
 pub fn people_in(responses: [Response]) -> List<List<Response>> {
-  counting = responses.filter(one => {
-    one.factor > 0.0 and one.record.options.count(option => option.is_available) >= 2
-  })
-
+  counting = responses.filter(counts)
   counting.filter(is_named).group_by(one => one.respondent).values()
     + counting.filter(one => not is_named(one)).map(one => List.filled(1, one))
 }
@@ -116,7 +117,7 @@ fn rank(take vectors: List<List<Int>>) -> Int {
   count
 }
 
-// A survey's covariance as its ticket words it, with derivatives by finite differences. Only the
+// A survey's covariance by the README's formula, with derivatives by finite differences. Only the
 // numbers at `moving` vary, and `model_at` makes a model of them all.
 pub fn covariance(
   responses: [Response],
