@@ -1,6 +1,6 @@
 // Surveys with gaps, whose answers were worked out by hand.
 
-import choices { Design, Field, Fit, FitError, MenuError, Option, Record, Response }
+import choices { Design, Field, Fit, FitError, MenuError, Model, Nest, Option, Record, Response }
 import ./helpers/drivers
 import ./helpers/results { errors, weights }
 
@@ -72,6 +72,59 @@ test "an unavailable option's values are no part of a mean" {
   found = fit(seven() + [chose_first(options)])
   expect filled(found) == ["the dollars of toll road is 3.333333"]
   expect weights(found) == ["-0.218107", "-0.767317"]
+}
+
+test "each option of one name adds its value to the mean, with the record's whole factor" {
+  tolls = [(30.0, 6.0), (35.0, 8.0), (25.0, blank)].map(((minutes, dollars)) => Option {
+    name: "toll road",
+    attributes: [minutes, dollars],
+  })
+
+  found = fit(drivers.responses() + [chose_first(drivers.roads(0.0)[..1] + tolls, 2.0)])
+  expect filled(found) == ["the dollars of toll road is 4.800000"]
+  expect weights(found) == ["-0.135343", "-0.777237"]
+}
+
+test "the last values of a long survey are part of the mean" {
+  found =
+    fit(drivers.repeated(2000) + List.filled(3000, chose_first(drivers.roads(6.0))) + seven()[6..])
+  expect filled(found) == ["the dollars of toll road is 3.866667"]
+  expect weights(found) == ["-0.166772", "-0.750440"]
+}
+
+test "an expanded survey's gaps are filled by its new factors" {
+  expanded = choices.expand(seven(), [("free road", 800.0), ("toll road", 300.0), ("tram", -0.0)])
+  for one in expanded {
+    expect one.factor.is_near([200.0, 100.0][one.record.chosen], 1e-13)
+  }
+
+  found = fit(expanded)
+  expect filled(found) == ["the dollars of toll road is 3.400000"]
+  expect weights(found) == ["-0.053262", "-0.455070"]
+  expect errors(found)[..2] == ["0.31584", "0.90101"]
+}
+
+test "a filled fit predicts with its held constant and nest, and so does a model of its lists" {
+  design = Design {
+    ..drivers.design,
+    constants: ["ferry"],
+    nests: [Nest { name: "paid", members: ["toll road", "ferry"] }],
+    held: [(:constant("ferry"), -0.5), (:dissimilarity("paid"), 0.5)],
+  }
+
+  ferry = Option { name: "ferry", attributes: [35.0, 3.0] }
+  crossings = [(2, 1.0), (1, 2.0), (0, 2.0)].map(((chosen, factor)) => {
+    Response { record: Record { options: drivers.roads(2.0) + [ferry], chosen }, factor }
+  })
+
+  responses = drivers.responses() + [chose_first(drivers.roads(blank))] + crossings
+  found = choices.fit_survey(design, responses, gaps: :fill)
+  expect filled(found) == ["the dollars of toll road is 2.727273"]
+  expect weights(found) == ["0.025236", "-0.091284"]
+
+  (model, menu) = (found.model, drivers.roads(3.0) + [ferry])
+  expect model.shares(menu).map(share => share.to_fixed(6)) == ["0.582342", "0.283449", "0.134208"]
+  expect Model.new(model.weights, model.constants, model.nests).shares(menu) == model.shares(menu)
 }
 
 test "gaps with no values fail the fit, and each field is given once" {

@@ -72,7 +72,10 @@ test "a dissimilarity that rests on one person has no error" {
     == ["-0.109861 ± 0.32998", "-0.549306 ± 0.98601", "0.584963 ± none"]
 }
 
-test "a weight that rests on one person has no error, and nor do its trade-offs" {
+const with_afloat = Design { attributes: ["minutes", "dollars", "afloat"] }
+
+// Only the ferry is afloat, and only Gil was offered it.
+fn drivers_and_gil() -> List<Response> {
   var responses = drivers.responses()
     + answers("Gil", drivers.roads(2.0) + [Option { name: "ferry", attributes: [35.0, 3.0] }], [
       2, 0, 1, 0,
@@ -83,9 +86,20 @@ test "a weight that rests on one person has no error, and nor do its trade-offs"
     }
   }
 
-  fit = choices.fit_survey(Design { attributes: ["minutes", "dollars", "afloat"] }, responses)
+  responses
+}
+
+test "a weight that rests on one person has no error, and nor do its trade-offs" {
+  fit = choices.fit_survey(with_afloat, drivers_and_gil())
   expect report(fit) == ["-0.028768 ± 0.18359", "-0.346574 ± 0.70874", "0.308093 ± none"]
   expect in_words(fit.trade_off("afloat", "dollars")) == "-0.888969 ± none"
   expect fit.trade_off("dollars", "afloat").standard_error is none
   expect in_words(fit.trade_off("minutes", "dollars")) == "0.083007 ± 0.37310"
+}
+
+test "a held weight's trade-off has an error, though only one person bears on it" {
+  design = Design { ..with_afloat, held: [(:weight("afloat"), 0.5)] }
+  fit = choices.fit_survey(design, drivers_and_gil())
+  expect report(fit) == ["-0.045201 ± 0.08272", "-0.407116 ± 0.27195", "0.500000 ± none"]
+  expect in_words(fit.trade_off("afloat", "dollars")) == "-1.228153 ± 0.82041"
 }

@@ -26,6 +26,16 @@ test "filling doesn't tell dollars from cents" {
   expect outcome(with_cents, tolls(each(2, 1)), :fill).failure() == toll_twice
 }
 
+test "the last whole options of a long survey can tell dollars from cents" {
+  responses = List.filled(2000, tolls(0)).flat_map(six => six) + tolls(2)[6..]
+  expect outcome(with_cents, responses, :fill).failure() == toll_twice
+
+  var last = copy tolls(2)[6..]
+  for edit one in last { one.record.options[1].attributes[2] = 200.0 }
+  expect weights(choices.fit_survey(with_cents, responses + last, :fill))
+    == ["-0.109847", "0.106762", "-0.006560"]
+}
+
 test "with the weight of cents held, the rest are fitted" {
   design = Design { ..with_cents, held: [(:weight("cents"), 0.0)] }
   expect weights(choices.fit_survey(design, tolls(2), :fill))

@@ -3,7 +3,8 @@
 import choices { Design, FitError, Nest, Option, Record, Response }
 import random
 import ./helpers/build { revised, tally, to_record }
-import ./helpers/results { expect_near, ordinary_outcome, outcome }
+import ./helpers/drivers
+import ./helpers/results { expect_near, ordinary_outcome, outcome, weights }
 import ./helpers/tiny { nested, tiny_records }
 import ./helpers/trips
 
@@ -127,4 +128,22 @@ test "a nest of everything is confounded at any factors" {
     List.filled_by(50, at => Response { record: records[at], factor: [1.0, ratio][at % 2] })
   expect choices.fit_survey(design, responses) fails FitError.confounded(all)
     and all == design.parameters()
+}
+
+// Only these five records have the bus and the train together.
+fn with_light_riders(factor: F64) -> List<Response> {
+  menu = ["car", "bus", "train"].map(name => Option { name, attributes: [40.0, 0.0] })
+  drivers.responses() + tally(menu, [2, 2, 1]).map(record => Response { record, factor })
+}
+
+test "a nest's records need a ten-millionth of the largest factor, unless it's held" {
+  transit = Nest { name: "transit", members: ["bus", "train"] }
+  var design = Design { ..drivers.design, nests: [transit] }
+  fit = choices.fit_survey(design, with_light_riders(1e-7))
+  expect weights(fit) == ["-0.109861", "-0.549306"]
+  expect fit.model.nests[0].1.to_fixed(6) == "0.584963"
+  expect choices.fit_survey(design, with_light_riders(1e-8)) fails FitError.not_converged
+
+  design.held = [(:dissimilarity("transit"), 0.5)]
+  expect weights(choices.fit_survey(design, with_light_riders(1e-8))) == weights(fit)
 }

@@ -16,6 +16,10 @@ pub fn records() -> List<Record> { tally(roads(2.0), [1, 1]) + tally(roads(4.0),
 
 pub fn responses() -> List<Response> { records().map(record => Response { record }) }
 
+pub fn repeated(times: Size) -> List<Response> {
+  List.filled(times, responses()).flat_map(six => six)
+}
+
 pub fn with_factors(factors: [F64]) -> List<Response> {
   List.filled_by(6, at => Response { record: records()[at], factor: factors[at] })
 }
