@@ -107,7 +107,7 @@ fn Model.column(self, attribute: Str) -> Size fails TradeOffError {
 }
 
 // `searched` has the parameter of each of the peak's numbers. The design holds any others.
-fn Fit.at(
+fn Fit.from_peak(
   take peak: search.Peak,
   take units: List<F64>,
   searched: [Parameter],

@@ -101,13 +101,13 @@ pub fn expand(responses: [Response], totals: [(Text, F64)]) -> List<Response> fa
 spec fn Response.can_expand(self) -> Bool {
   0 <= @record.chosen < @record.options.size
     and @record.options[@record.chosen].is_available
-    and is_sound_factor(@factor)
+    and is_sound_amount(@factor)
 }
 
 spec fn has_bad_total(name: Text, totals: [(Text, F64)]) -> Bool {
   any j in 0..totals.size {
     totals[j].0 == name
-      and (not is_sound_factor(totals[j].1) or any i in 0..j { totals[i].0 == name })
+      and (not is_sound_amount(totals[j].1) or any i in 0..j { totals[i].0 == name })
   }
 }
 
@@ -133,7 +133,7 @@ fn expansion_rejections(responses: [Response]) -> List<Rejection> {
   for index, response in responses {
     if response.record.choice_flaw() is some(reason) {
       rejected.push(Rejection { index, reason })
-    } else if is_bad_factor(response.factor) {
+    } else if is_bad_amount(response.factor) {
       rejected.push(Rejection { index, reason: :bad_factor })
     }
   }
@@ -152,14 +152,14 @@ fn bad_totals(totals: [(Text, F64)]) -> List<Text> {
 
     invariant every other, bad in is_bad { bad == has_bad_total(other, totals[..at]) }
 
-    is_bad[name] = is_bad.has(name) or is_bad_factor(total)
+    is_bad[name] = is_bad.has(name) or is_bad_amount(total)
   }
 
   is_bad.keys().filter(name => is_bad[name])
 }
 
 // Adds up the positive factors of each name that was chosen with one.
-fn sums_by_choice(responses: [Response]) -> Map<Text, factors.Sum> {
+fn sums_by_choice(responses: [Response]) -> Map<Text, factors.ScaledSum> {
   proved require every response in responses { response.can_expand() }
   claim every name: Text { result.has(name) == was_chosen(name, responses) }
 
@@ -172,8 +172,8 @@ fn sums_by_choice(responses: [Response]) -> Map<Text, factors.Sum> {
     }
   }
 
-  var sums = Map<Text, factors.Sum>()
-  for name, own in chosen { sums[name] = factors.Sum.of(own) }
+  var sums = Map<Text, factors.ScaledSum>()
+  for name, own in chosen { sums[name] = factors.ScaledSum.of(own) }
   sums
 }
 

@@ -128,7 +128,7 @@ fn estimate(design: Design, records: [Record]) -> Fit fails FitError | ModelErro
   layout = design.layout()
   var sample = layout.sample(records.map(record => record), factors: none)
   (peak, units) = find_peak(layout, edit sample)
-  Fit.at(peak, units, layout.parameters, design)
+  Fit.from_peak(peak, units, layout.parameters, design)
 }
 
 // Rescales a sample's columns, and returns its peak with the unit of each of the point's numbers.

@@ -11,35 +11,35 @@ pub Field is Shown {
   fn text(self) -> Text { "the {@attribute} of {@option}" }
 }
 
-// An available option, with the factor of its record.
-data Offer { name: Str, attributes: [F64], factor: F64 }
+// An available option of a record that counts, with that record's factor.
+data CountedOption { name: Str, attributes: [F64], factor: F64 }
 
-// Whether an offer is this option of this record.
-spec fn Offer.is_from(self, response: Response, option: Option) -> Bool {
+// Whether it was made from this option of this record.
+spec fn CountedOption.is_from(self, response: Response, option: Option) -> Bool {
   option.is_available
     and @name == option.name
     and identical(@attributes, option.attributes)
     and identical(@factor, response.factor)
 }
 
-fn offers_in(responses: [read Response]) -> List<Offer> {
-  claim every offer in result {
+fn counted_options(responses: [read Response]) -> List<CountedOption> {
+  claim every one in result {
     any response in responses {
-      any option in response.record.options { offer.is_from(response, option) }
+      any option in response.record.options { one.is_from(response, option) }
     }
   }
 
   claim every response in responses {
     every option in response.record.options {
-      not option.is_available or any offer in result { offer.is_from(response, option) }
+      not option.is_available or any one in result { one.is_from(response, option) }
     }
   }
 
-  var offers = List<Offer>()
+  var options = List<CountedOption>()
   for response in responses {
     for option in response.record.options {
       if not option.is_available { continue }
-      offers.push(Offer {
+      options.push(CountedOption {
         name: option.name,
         attributes: option.attributes,
         factor: response.factor,
@@ -47,80 +47,80 @@ fn offers_in(responses: [read Response]) -> List<Offer> {
     }
   }
 
-  offers
+  options
 }
 
 // Whether an option of this name has a value of an attribute that passes a test.
-spec fn has_value(offers: [Offer], name: Str, at: Int, passes: fn(F64) -> Bool) -> Bool {
-  any offer in offers {
-    offer.name == name and offer.attributes.get(at) is some(x) and passes(x)
+spec fn has_value(options: [CountedOption], name: Str, at: Int, passes: fn(F64) -> Bool) -> Bool {
+  any option in options {
+    option.name == name and option.attributes.get(at) is some(x) and passes(x)
   }
 }
 
-spec fn has_gap(offers: [Offer], name: Str, at: Int) -> Bool {
-  has_value(offers, name, at, x => x.is_nan())
+spec fn has_gap(options: [CountedOption], name: Str, at: Int) -> Bool {
+  has_value(options, name, at, x => x.is_nan())
 }
 
-spec fn is_unfillable(offers: [Offer], name: Str, at: Int) -> Bool {
-  has_gap(offers, name, at) and not has_value(offers, name, at, x => not x.is_nan())
+spec fn is_unfillable(options: [CountedOption], name: Str, at: Int) -> Bool {
+  has_gap(options, name, at) and not has_value(options, name, at, x => not x.is_nan())
 }
 
 // Whether a field has a gap, and a value lies between two that were given for it.
-spec fn Field.can_take(self, value: F64, attributes: [Text], offers: [Offer]) -> Bool {
+spec fn Field.can_take(self, value: F64, attributes: [Text], options: [CountedOption]) -> Bool {
   any at in 0..attributes.size {
     attributes[at] == @attribute
-      and has_gap(offers, @option, at)
-      and has_value(offers, @option, at, x => x <= value)
-      and has_value(offers, @option, at, x => x >= value)
+      and has_gap(options, @option, at)
+      and has_value(options, @option, at, x => x <= value)
+      and has_value(options, @option, at, x => x >= value)
   }
 }
 
-spec fn Field.lacks_values(self, attributes: [Text], offers: [Offer]) -> Bool {
+spec fn Field.lacks_values(self, attributes: [Text], options: [CountedOption]) -> Bool {
   any at in 0..attributes.size {
-    attributes[at] == @attribute and is_unfillable(offers, @option, at)
+    attributes[at] == @attribute and is_unfillable(options, @option, at)
   }
 }
 
 // Returns the value for each field that has a gap, in the order of the first gaps.
-fn fillings(attributes: [Text], offers: [Offer]) -> Map<Field, F64> fails FitError {
+fn fillings(attributes: [Text], options: [CountedOption]) -> Map<Field, F64> fails FitError {
   claim if fails reason { reason is :unfillable(_) }
   claim every field: Field {
-    if field.lacks_values(attributes, offers) { fails }
+    if field.lacks_values(attributes, options) { fails }
   }
 
   claim if fails :unfillable(fields) {
     not fields.is_empty()
-      and every field: Field { fields.has(field) == field.lacks_values(attributes, offers) }
+      and every field: Field { fields.has(field) == field.lacks_values(attributes, options) }
   }
 
   claim if succeeds {
-    every field, value in result { field.can_take(value, attributes, offers) }
+    every field, value in result { field.can_take(value, attributes, options) }
   }
 
-  spec are_whole = every offer in offers {
-    every x in offer.attributes { not x.is_nan() }
+  spec are_whole = every option in options {
+    every x in option.attributes { not x.is_nan() }
   }
 
   claim if are_whole { succeeds and identical(result, Map<Field, F64>()) }
 
-  places = find_gaps(offers)
+  places = find_gaps(options)
   if places.is_empty() { return Map() }
 
-  by_name = offers.group_by(offer => offer.name)
+  by_name = options.group_by(option => option.name)
   var filled = Map<Field, F64>(), unfillable = Set<Field>()
   for done, (name, at) in places {
-    invariant every field, value in filled { field.can_take(value, attributes, offers) }
-    invariant every field in unfillable { field.lacks_values(attributes, offers) }
+    invariant every field, value in filled { field.can_take(value, attributes, options) }
+    invariant every field in unfillable { field.lacks_values(attributes, options) }
     invariant every place in places[..done] {
       place.1 < attributes.size
-        and if is_unfillable(offers, place.0, place.1) {
+        and if is_unfillable(options, place.0, place.1) {
           unfillable.has(Field { option: place.0, attribute: attributes[place.1] })
         }
     }
 
     field = Field { option: name, attribute: attributes[at] }
     given = given_values(by_name[name], at)
-    prove given.is_empty() == is_unfillable(offers, name, at)
+    prove given.is_empty() == is_unfillable(options, name, at)
     if given.is_empty() { unfillable.add(field) } else { filled[field] = mean.weighted(given) }
   }
 
@@ -129,19 +129,19 @@ fn fillings(attributes: [Text], offers: [Offer]) -> Map<Field, F64> fails FitErr
 }
 
 // Returns each option name and attribute index that has a gap.
-fn find_gaps(offers: [Offer]) -> List<(Text, Size)> {
-  claim every place: (Text, Size) { result.has(place) == has_gap(offers, place.0, place.1) }
+fn find_gaps(options: [CountedOption]) -> List<(Text, Size)> {
+  claim every place: (Text, Size) { result.has(place) == has_gap(options, place.0, place.1) }
 
   var places = Set<(Text, Size)>()
-  for done, offer in offers {
-    for at, value in offer.attributes {
+  for done, option in options {
+    for at, value in option.attributes {
       invariant every place: (Text, Size) {
         places.has(place)
-          == (has_gap(offers[..done], place.0, place.1)
-            or (place.0 == offer.name and place.1 < at and offer.attributes[place.1].is_nan()))
+          == (has_gap(options[..done], place.0, place.1)
+            or (place.0 == option.name and place.1 < at and option.attributes[place.1].is_nan()))
       }
 
-      if value.is_nan() { places.add((offer.name, at)) }
+      if value.is_nan() { places.add((option.name, at)) }
     }
   }
 
@@ -149,10 +149,10 @@ fn find_gaps(offers: [Offer]) -> List<(Text, Size)> {
 }
 
 // Returns each value that's given for an attribute, with its factor.
-fn given_values(offers: [Offer], at: Size) -> List<(F64, F64)> {
-  offers
-    .filter(offer => not offer.attributes[at].is_nan())
-    .map(offer => (offer.attributes[at], offer.factor))
+fn given_values(options: [CountedOption], at: Size) -> List<(F64, F64)> {
+  options
+    .filter(option => not option.attributes[at].is_nan())
+    .map(option => (option.attributes[at], option.factor))
 }
 
 // Whether an option is the same as another, but for the other's gaps.

@@ -321,14 +321,14 @@ fn check_values(values: [(Parameter, F64)]) fails ModelError {
       if pair.0 is :dissimilarity(_) { 0.0 < pair.1 <= 1.0 } else { pair.1.is_finite() }
     })
 
-  check_distinct(values.map(((parameter, _)) => parameter))
+  check_no_repeats(values.map(((parameter, _)) => parameter))
   for (parameter, value) in values {
     is_allowed = if parameter is :dissimilarity(_) { 0.0 < value <= 1.0 } else { value.is_finite() }
     if not is_allowed { fail :out_of_range(parameter) }
   }
 }
 
-fn check_distinct(parameters: [Parameter]) fails ModelError {
+fn check_no_repeats(parameters: [Parameter]) fails ModelError {
   claim succeeds == parameters.all_distinct(parameter => parameter)
 
   var seen = Set<Parameter>()

@@ -34,7 +34,7 @@ spec fn Parameter.rests_on_several(self, design: Design, counted: [read Response
 }
 
 // Whether each parameter that has a standard error rests on several people.
-spec fn Fit.has_grounds(self, design: Design, counted: [read Response]) -> Bool {
+spec fn Fit.errors_rest_on_several(self, design: Design, counted: [read Response]) -> Bool {
   every parameter, found in @estimates {
     found.standard_error is none or parameter.rests_on_several(design, counted)
   }
@@ -65,7 +65,10 @@ fn Design.is_lone(self, k: Size, counted: [read Response]) -> Bool {
   }
 
   if k < @width() {
-    return are_one_persons(counted, record => record.pits(@constants[k - @attributes.size]))
+    return are_one_persons(
+      counted,
+      record => record.offers_beside_another(@constants[k - @attributes.size]),
+    )
   }
 
   members = Set.of(@nests[k - @width()].members)
@@ -90,7 +93,7 @@ fn are_one_persons(responses: [read Response], passes: pure fn(Record) -> Bool) 
 }
 
 // Whether an option of this name is available beside one of another.
-fn Record.pits(self, name: Str) -> Bool {
+fn Record.offers_beside_another(self, name: Str) -> Bool {
   @options.any(option => option.is_available and option.name == name)
     and @options.any(option => option.is_available and option.name != name)
 }

@@ -17,12 +17,13 @@ fn Response.name(self) -> Str? {
   if @respondent is some(name) and not name.is_empty() { name } else { none }
 }
 
-spec fn is_sound_factor(factor: F64) -> Bool { factor.is_finite() and not factor < 0.0 }
+// An amount is a number of choices: a response's or a segment's factor, or a known total.
+spec fn is_sound_amount(amount: F64) -> Bool { amount.is_finite() and not amount < 0.0 }
 
-fn is_bad_factor(factor: F64) -> Bool { not 0.0 <= factor <= F64.max_value() }
+fn is_bad_amount(amount: F64) -> Bool { not 0.0 <= amount <= F64.max_value() }
 
 spec fn Response.is_sound(self, attribute_count: Int, gaps: Gaps) -> Bool {
-  @record.is_sound(attribute_count, gaps) and is_sound_factor(@factor)
+  @record.is_sound(attribute_count, gaps) and is_sound_amount(@factor)
 }
 
 // Lists the records of a survey that can't be fitted, in order.
@@ -60,7 +61,7 @@ pub fn survey_rejections(
 spec fn Response.has_first_flaw(self, flaw: Flaw, attribute_count: Int, gaps: Gaps) -> Bool {
   (flaw is :chose_unavailable) == @record.chose_unavailable()
     and if flaw is :bad_factor {
-      @record.is_sound(attribute_count, gaps) and not is_sound_factor(@factor)
+      @record.is_sound(attribute_count, gaps) and not is_sound_amount(@factor)
     } else {
       @record.has_flaw(flaw, attribute_count, gaps)
     }
@@ -71,5 +72,5 @@ fn Response.flaw(self, attribute_count: Size, gaps: Gaps) -> Flaw? {
   claim if result is some(flaw) { @has_first_flaw(flaw, attribute_count, gaps) }
 
   if @record.flaw(attribute_count, gaps) is some(flaw) { return flaw }
-  if is_bad_factor(@factor) { :bad_factor } else { none }
+  if is_bad_amount(@factor) { :bad_factor } else { none }
 }

@@ -18,7 +18,7 @@ spec fn Segment.offers(self, name: Str) -> Bool {
 }
 
 spec fn Model.accepts_segment(self, segment: Segment) -> Bool {
-  @accepts(segment.menu) and is_sound_factor(segment.factor)
+  @accepts(segment.menu) and is_sound_amount(segment.factor)
 }
 
 // Whether a segment has the fault that a failure names.
@@ -28,7 +28,7 @@ spec fn Model.blames(self, segments: [Segment], error: MarketError) -> Bool {
     :bad_menu(index, fault) => 0 <= index < segments.size
       and not @accepts(segments[index].menu)
       and @finds_fault(segments[index].menu, fault)
-    :bad_factor(index) => 0 <= index < segments.size and not is_sound_factor(segments[index].factor)
+    :bad_factor(index) => 0 <= index < segments.size and not is_sound_amount(segments[index].factor)
   }
 }
 
@@ -78,7 +78,7 @@ fn Model.expanded_counts(self, segments: [Segment]) -> Map<Text, Tally> fails Ma
   var totals = Map<Text, Tally>()
   for index, segment in segments {
     shares = @shares(segment.menu) catch reason { fail :bad_menu(index, reason) }
-    if is_bad_factor(segment.factor) { fail :bad_factor(index) }
+    if is_bad_amount(segment.factor) { fail :bad_factor(index) }
 
     for at, option in segment.menu {
       edit total = totals.get_or_insert(option.name, Tally {})

@@ -54,30 +54,30 @@ pub fn fit_survey(design: Design, responses: [Response], gaps: Gaps = :reject) -
   claim if succeeds { result.model.follows(design) }
 
   // One person's answers can't show how much people differ.
-  claim if succeeds { result.has_grounds(design, counting(responses)) }
+  claim if succeeds { result.errors_rest_on_several(design, counting(responses)) }
 
-  spec offers = offers_in(counting(responses))
+  spec options = counted_options(counting(responses))
   claim if succeeds and gaps is :reject { result.filled.is_empty() }
   claim if succeeds and gaps is :fill {
-    identical(result.filled, fillings(design.attributes, offers))
+    identical(result.filled, fillings(design.attributes, options))
   }
 
   claim if succeeds {
-    every field, value in result.filled { field.can_take(value, design.attributes, offers) }
+    every field, value in result.filled { field.can_take(value, design.attributes, options) }
   }
 
   claim every field: Field {
     if gaps is :fill
         and are_sound
         and not are_absent
-        and field.lacks_values(design.attributes, offers) {
+        and field.lacks_values(design.attributes, options) {
       fails FitError.unfillable(_)
     }
   }
 
   claim if fails FitError.unfillable(fields) {
     gaps is :fill and not fields.is_empty() and every field: Field {
-      fields.has(field) == field.lacks_values(design.attributes, offers)
+      fields.has(field) == field.lacks_values(design.attributes, options)
     }
   }
 
@@ -91,7 +91,7 @@ pub fn fit_survey(design: Design, responses: [Response], gaps: Gaps = :reject) -
   if responses.all(response => response.factor == 0.0) { fail FitError.no_records }
 
   counted = counting(responses)
-  filled = if gaps is :fill { fillings(design.attributes, offers_in(counted)) } else { Map() }
+  filled = if gaps is :fill { fillings(design.attributes, counted_options(counted)) } else { Map() }
   hopeless = design.never_differing_in(responses)
   if not hopeless.is_empty() { fail FitError.never_differs(hopeless) }
 
@@ -104,7 +104,7 @@ pub fn fit_survey(design: Design, responses: [Response], gaps: Gaps = :reject) -
 
 // This is `never_differing`, for the records that have a positive factor.
 fn Design.never_differing_in(self, responses: [Response]) -> List<Text> {
-  proved require every response in responses { is_sound_factor(response.factor) }
+  proved require every response in responses { is_sound_amount(response.factor) }
   claim every at in 0..@attributes.size {
     if @is_hopeless_in(at, responses) { result.has(@attributes[at]) }
   }
@@ -140,7 +140,7 @@ fn estimate_survey(design: Design, counted: [read Response], take filled: Map<Fi
   claim if succeeds and design.can_hold() { result.keeps(design.held) }
   claim if succeeds { result.model.follows(design) }
   claim if succeeds { identical(result.filled, filled) }
-  claim if succeeds { result.has_grounds(design, counted) }
+  claim if succeeds { result.errors_rest_on_several(design, counted) }
 
   (person_of, person_count) = number_people(counted)
 
@@ -166,7 +166,7 @@ fn estimate_survey(design: Design, counted: [read Response], take filled: Map<Fi
 
   reported = peak.for_survey(sample, person_of, person_count) else fail FitError.not_converged
   lone = design.lone_parameters(counted)
-  Fit { ..Fit.at(reported, units, layout.parameters, design, lone), filled }
+  Fit { ..Fit.from_peak(reported, units, layout.parameters, design, lone), filled }
 }
 
 // Returns the responses that count.
@@ -235,8 +235,8 @@ pub proof fn filling_no_gaps_changes_no_fit(design: Design, responses: [Response
 
   prove survey_rejections(responses, design.attributes.size, :fill)
     == survey_rejections(responses, design.attributes.size, :reject)
-  prove every offer in offers_in(counting(responses)) {
-    every x in offer.attributes { not x.is_nan() }
+  prove every option in counted_options(counting(responses)) {
+    every x in option.attributes { not x.is_nan() }
   }
 }
 

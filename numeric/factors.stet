@@ -12,16 +12,16 @@ pub fn averaging_one(factors: [F64]) -> List<F64> {
 }
 
 // A sum of positive factors, which may be too large for a float. It's `scaled` times 2^exponent.
-pub type Sum { scaled: F64, exponent: Int }
+pub type ScaledSum { scaled: F64, exponent: Int }
 
-pub fn Sum.of(factors: [F64]) -> Sum {
+pub fn ScaledSum.of(factors: [F64]) -> ScaledSum {
   (_, exponent) = (factors.max() else panic("a sum has a factor")).frexp()
-  Sum { scaled: math.exact_sum(factors.map(factor => factor.ldexp(-exponent))), exponent }
+  ScaledSum { scaled: math.exact_sum(factors.map(factor => factor.ldexp(-exponent))), exponent }
 }
 
 // Returns factor / sum * total. The exponents are kept apart, so that nothing overflows or
 // underflows on the way.
-pub fn Sum.portion(self, factor: F64, total: F64) -> F64 {
+pub fn ScaledSum.portion(self, factor: F64, total: F64) -> F64 {
   (part, whole) = (factor.frexp(), total.frexp())
   (part.0 / @scaled * whole.0).ldexp(part.1 - @exponent + whole.1)
 }

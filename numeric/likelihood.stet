@@ -10,7 +10,7 @@ import math
 import sorted
 import ./logit
 import ./median
-import ./symmetric { Sum, Symmetric, add_scaled, carry }
+import ./symmetric { MatrixSum, Symmetric, add_scaled, carry }
 
 // Each available option is a row of `width` values, less those of the option that was chosen from
 // its menu. So a large common offset costs no precision, and a chosen option's utility is zero.
@@ -49,7 +49,7 @@ pub data Scores {
   gross: List<F64>,
 }
 
-data Derivatives { gradient: List<F64>, information: Sum }
+data Derivatives { gradient: List<F64>, information: MatrixSum }
 
 // Working space that's reused from menu to menu.
 data Scratch {
@@ -209,7 +209,7 @@ pub fn Sample.evaluate(self, point: [F64], kind: Information = :observed) -> Eva
   require point.size == @width + @nest_count
 
   zeros = List.filled(point.size, 0.0)
-  var total = Derivatives { gradient: zeros, information: Sum.new(point.size) }
+  var total = Derivatives { gradient: zeros, information: MatrixSum.new(point.size) }
   var scratch = Scratch { mean: zeros, deviation: zeros }
 
   // The search compares likelihoods that differ in their last few digits.
@@ -231,7 +231,7 @@ pub fn Sample.scores(self, point: [F64], person_of: [Size], person_count: Size) 
   require point.size == @width + @nest_count, person_of.size == @menus.size
 
   zeros = List.filled(point.size, 0.0)
-  var own = Derivatives { gradient: zeros, information: Sum.new(point.size) }
+  var own = Derivatives { gradient: zeros, information: MatrixSum.new(point.size) }
   var scratch = Scratch { mean: zeros, deviation: zeros }
   var scores = Scores { by_person: List.filled(person_count * point.size, 0.0), gross: zeros }
   for at, menu in @menus {

@@ -30,14 +30,14 @@ type Climber {
     and identical(@here, @sample.evaluate(@point))
 
 // Whether a climb has the likelihood of its own point, and is at a peak if it says so.
-pub spec fn Climb.is_true(self, sample: Sample, free: [Size]) -> Bool {
+pub spec fn Climb.describes_its_point(self, sample: Sample, free: [Size]) -> Bool {
   @point.size == sample.width + sample.nest_count
     and identical(@here, sample.evaluate(@point))
     and (@ending is not :peak or is_peak(sample, @point, free))
 }
 
 pub fn climb(sample: Sample, start: [F64], free: [Size]) -> Climb {
-  claim result.is_true(sample, free)
+  claim result.describes_its_point(sample, free)
 
   var climber = Climber { sample, free, point: start, here: sample.evaluate(start) }
   ending = climber.run()

@@ -4,7 +4,7 @@ import ./likelihood { Evaluation, Sample }
 import ./newton { Climb, Ending }
 import ./scatter { Scatter }
 import ./separation
-import ./symmetric { Sum, Symmetric }
+import ./symmetric { MatrixSum, Symmetric }
 
 pub type Peak {
   pub readonly point: List<F64>,
@@ -37,7 +37,7 @@ pub fn maximize(sample: Sample, start: [F64], free: [Size]) -> Peak fails Obstac
   if not idle.is_empty() { fail :no_effect(idle) }
 
   weights = free.filter(k => k < sample.width)
-  check_distinct(confounded_columns(sample, weights))
+  check_none_confounded(confounded_columns(sample, weights))
 
   // While the dissimilarities stand still the likelihood is concave, so any start will do.
   var best = newton.climb(sample, start, weights)
@@ -49,7 +49,7 @@ pub fn maximize(sample: Sample, start: [F64], free: [Size]) -> Peak fails Obstac
   check_peak(best.ending)
 
   if free.size > weights.size {
-    check_distinct(confounded_with_nests(sample, best.point, free))
+    check_none_confounded(confounded_with_nests(sample, best.point, free))
 
     // Peaks and collapses are told apart by their heights, where a faint nest wouldn't show.
     if sample.is_survey and free.any(k => k >= sample.width and sample.is_faint(k)) { fail :stuck }
@@ -129,7 +129,7 @@ pub fn Peak.standard_error(self, slopes: [F64]) -> F64? {
 // first climb, this starts again with each nest at the other end of its range. A small standard
 // error is no reason to skip one, since it says how sharp a peak is, and not that it's the highest.
 fn climb_nests(sample: Sample, start: [F64], free: [Size]) -> Climb {
-  claim result.is_true(sample, free)
+  claim result.describes_its_point(sample, free)
 
   var best = newton.climb(sample, start, free)
   for nest in free.filter(k => k >= sample.width) {
@@ -146,7 +146,7 @@ fn climb_nests(sample: Sample, start: [F64], free: [Size]) -> Climb {
 
 // Fits the weights to a point's dissimilarities before letting those move.
 fn restart(sample: Sample, point: [F64], free: [Size]) -> Climb {
-  claim result.is_true(sample, free)
+  claim result.describes_its_point(sample, free)
 
   weights = free.filter(k => k < sample.width)
   newton.climb(sample, newton.climb(sample, point, weights).point, free)
@@ -168,7 +168,7 @@ fn check_peak(ending: Ending) fails Obstacle {
   }
 }
 
-fn check_distinct(confounded: [Size]) fails Obstacle {
+fn check_none_confounded(confounded: [Size]) fails Obstacle {
   if not confounded.is_empty() { fail :confounded(confounded) }
 }
 
@@ -205,7 +205,7 @@ fn confounded_columns(sample: Sample, columns: [Size]) -> List<Size> {
 
 // Sums the outer products of the rows in these columns, with each row divided by its `size`.
 fn products(sample: Sample, columns: [Size], size: fn([F64]) -> F64) -> Symmetric {
-  var sum = Sum.new(sample.width), row = List.filled(sample.width, 0.0)
+  var sum = MatrixSum.new(sample.width), row = List.filled(sample.width, 0.0)
   sample.visit_rows((whole, factor) => {
     for k in columns { row[k] = whole[k] }
     divisor = size(row)

@@ -3,7 +3,7 @@
 import math
 
 // A combination of columns counts as zero if its variance is less than this part of its terms'.
-// That's about a thousand times what rounding can leave in a Sum.
+// That's about a thousand times what rounding can leave in a MatrixSum.
 const least_pivot = 1e-11
 
 // Each row ends at the diagonal.
@@ -15,20 +15,20 @@ pub type Cholesky { rows: List<List<F64>> = [], diagonal: List<F64> = [] }
 
 // A symmetric matrix that's being added up. Over a million like terms, a plain sum's rounding would
 // make a singular matrix look regular, so terms gather in `recent` and are carried over in batches.
-pub type Sum { settled: Symmetric, recent: Symmetric, recent_count: Size = 0 }
+pub type MatrixSum { settled: Symmetric, recent: Symmetric, recent_count: Size = 0 }
 
-pub fn Sum.new(size: Size) -> Sum {
+pub fn MatrixSum.new(size: Size) -> MatrixSum {
   zero = Symmetric { rows: List.filled_by(size, row => List.filled(row + 1, 0.0)) }
-  Sum { settled: zero, recent: zero }
+  MatrixSum { settled: zero, recent: zero }
 }
 
 // Adds to an entry, which is the same one as its mirror image.
-pub fn Sum.add(edit self, i: Size, j: Size, amount: F64) {
+pub fn MatrixSum.add(edit self, i: Size, j: Size, amount: F64) {
   @recent.rows[max(i, j)][min(i, j)] += amount
 }
 
 // Adds a multiple of a vector's outer product with itself.
-pub simd fn Sum.add_outer(edit self, vector: [F64], factor: F64) {
+pub simd fn MatrixSum.add_outer(edit self, vector: [F64], factor: F64) {
   for i, value in vector {
     if value != 0.0 {
       add_scaled(edit @recent.rows[i], vector[..i + 1], factor * value)
@@ -39,12 +39,12 @@ pub simd fn Sum.add_outer(edit self, vector: [F64], factor: F64) {
   if @recent_count == 64 { @settle() }
 }
 
-pub fn Sum.total(edit self) -> Symmetric {
+pub fn MatrixSum.total(edit self) -> Symmetric {
   @settle()
   @settled
 }
 
-fn Sum.settle(edit self) {
+fn MatrixSum.settle(edit self) {
   for i, edit row in @settled.rows { carry(edit row, edit @recent.rows[i]) }
   @recent_count = 0
 }

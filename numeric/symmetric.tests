@@ -1,7 +1,7 @@
 import random
 
 fn gram(vectors: [List<F64>]) -> Symmetric {
-  var matrix = Sum.new(vectors[0].size)
+  var matrix = MatrixSum.new(vectors[0].size)
   for vector in vectors { matrix.add_outer(vector, 1.0) }
   matrix.total()
 }
