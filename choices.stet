@@ -5,7 +5,7 @@ pub module
 
 part menu
 part model
-part segments
+part market
 part records
 part responses
 part people

@@ -4,6 +4,10 @@ part of choices
 
 import ./numeric/mean
 
+// What to do with a gap, which is a NaN attribute of an available option. Only a survey's fit can
+// fill them.
+pub type Gaps = reject | fill
+
 // One attribute of the options of one name, such as the bus's fare.
 pub data Field { option: Text, attribute: Text }
 

@@ -11,10 +11,6 @@ pub data Option {
   is_available: Bool = true,
 }
 
-// What to do with a gap, which is a NaN attribute of an available option. Only a survey's fit can
-// fill them.
-pub type Gaps = reject | fill
-
 // Why a menu has no shares. Each number is an option's index in the menu.
 pub type MenuError = nothing_available | bad_attributes(Int) | utility_overflows(Int)
 
@@ -25,31 +21,6 @@ pub MenuError is Shown {
       :bad_attributes(at) => "option {at} needs one finite number for each attribute"
       :utility_overflows(at) => "the utility of option {at} is too large for a float"
     }
-  }
-}
-
-// Why a population has no shares. The number is a menu's index.
-pub type MarketError = no_menus | bad_menu(Int, MenuError) | bad_factor(Int)
-
-pub MarketError is Shown {
-  fn text(self) -> Text {
-    match self {
-      :no_menus => "there are no menus"
-      :bad_menu(index, reason) => "menu {index}: {reason}"
-      :bad_factor(index) => "menu {index} needs a factor that's finite and not negative"
-    }
-  }
-}
-
-spec fn is_listed(name: Str, menus: [List<Option>]) -> Bool {
-  any menu in menus {
-    any option in menu { option.name == name }
-  }
-}
-
-spec fn is_on_offer(name: Str, menus: [List<Option>]) -> Bool {
-  any menu in menus {
-    any option in menu { option.name == name and option.is_available }
   }
 }
 

@@ -4,7 +4,6 @@ part of choices
 
 import ./numeric/logit
 import ./numeric/proportions
-import ./numeric/tally { Tally }
 
 // Options that compete more closely with each other than with the rest. Members are options' names.
 pub data Nest { name: Text, members: List<Text> }
@@ -154,61 +153,6 @@ pub fn Model.shares(self, menu: [Option]) -> List<F64> fails MenuError {
   }
 
   spread(logit.probabilities(offers), menu)
-}
-
-// Returns the share of a population that's expected to choose each name, given each person's menu.
-// Names are in the order in which they first appear.
-pub fn Model.market_shares(self, menus: [List<Option>]) -> Map<Text, F64> fails MarketError {
-  claim never fails :bad_factor(_)
-  claim (fails :no_menus) == menus.is_empty()
-  claim (fails :bad_menu(_, _)) == any menu in menus { not @accepts(menu) }
-  claim if fails :bad_menu(index, fault) {
-    0 <= index < menus.size and not @accepts(menus[index]) and @finds_fault(menus[index], fault)
-  }
-
-  claim if succeeds { proportions.make_a_whole(result.values()) }
-  claim if succeeds {
-    every name: Text { result.has(name) == is_listed(name, menus) }
-  }
-
-  claim if succeeds {
-    every name, share in result { share == 0.0 or is_on_offer(name, menus) }
-  }
-
-  if menus.is_empty() { fail :no_menus }
-
-  // Dividing by the number of menus would leave the long sums' rounding in the shares.
-  proportions.by_name(@head_counts(menus))
-}
-
-// Returns the number of people who are expected to choose each name.
-fn Model.head_counts(self, menus: [List<Option>]) -> Map<Text, Tally> fails MarketError {
-  claim never fails :no_menus
-  claim never fails :bad_factor(_)
-  claim (fails :bad_menu(_, _)) == any menu in menus { not @accepts(menu) }
-  claim if fails :bad_menu(index, fault) {
-    0 <= index < menus.size and not @accepts(menus[index]) and @finds_fault(menus[index], fault)
-  }
-
-  claim if succeeds {
-    every name: Text { result.has(name) == is_listed(name, menus) }
-  }
-
-  claim if succeeds {
-    every name, count in result { count == Tally {} or is_on_offer(name, menus) }
-  }
-
-  var totals = Map<Text, Tally>()
-  for index, menu in menus {
-    shares = @shares(menu) catch reason { fail :bad_menu(index, reason) }
-    for at, option in menu {
-      invariant every name, count in totals { count == Tally {} or is_on_offer(name, menus) }
-
-      totals.get_or_insert(option.name, Tally {}).add(shares[at])
-    }
-  }
-
-  totals
 }
 
 // Returns a model in which the options of this name have the given constant and nest, in place of

@@ -1,6 +1,23 @@
-// Which of a survey's parameters rest on more than one person.
+// Who a survey's people are, and which of its parameters rest on more than one of them.
 
 part of choices
+
+// Returns the number of each response's person, and how many people there are.
+fn number_people(responses: [read Response]) -> (List<Size>, Size) {
+  var number_of = Map<Text, Size>(), person_of = List<Size>(), count: Size = 0
+  for response in responses {
+    person = if response.name() is some(name) {
+      number_of.get_or_insert(name, count)
+    } else {
+      count
+    }
+
+    person_of.push(person)
+    if person == count { count += 1 }
+  }
+
+  (person_of, count)
+}
 
 // Whether a record has anything to say about a parameter.
 spec fn Record.bears_on(self, parameter: Parameter, design: Design) -> Bool {

@@ -17,6 +17,22 @@ fn Response.name(self) -> Str? {
   if @respondent is some(name) and not name.is_empty() { name } else { none }
 }
 
+// Returns the responses that count.
+fn counting(responses: [Response]) -> List<read Response> {
+  claim identical(result, responses.filter(response => response.counts()))
+
+  var counted = List<read Response>()
+  for response in responses {
+    if response.counts() { counted.push(response) }
+  }
+
+  counted
+}
+
+fn Response.counts(self) -> Bool {
+  @factor > 0.0 and @record.options.count(option => option.is_available) >= 2
+}
+
 // An amount is a number of choices: a response's or a segment's factor, or a known total.
 spec fn is_sound_amount(amount: F64) -> Bool { amount.is_finite() and not amount < 0.0 }
 

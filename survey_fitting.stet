@@ -169,22 +169,6 @@ fn estimate_survey(design: Design, counted: [read Response], take filled: Map<Fi
   Fit { ..Fit.from_peak(reported, units, layout.parameters, design, lone), filled }
 }
 
-// Returns the responses that count.
-fn counting(responses: [Response]) -> List<read Response> {
-  claim identical(result, responses.filter(response => response.counts()))
-
-  var counted = List<read Response>()
-  for response in responses {
-    if response.counts() { counted.push(response) }
-  }
-
-  counted
-}
-
-fn Response.counts(self) -> Bool {
-  @factor > 0.0 and @record.options.count(option => option.is_available) >= 2
-}
-
 // Wherever it's put, a record with a factor of 0 changes nothing in a fit that succeeds.
 pub proof fn factor_of_zero_changes_no_fit(
   design: Design,
@@ -238,21 +222,4 @@ pub proof fn filling_no_gaps_changes_no_fit(design: Design, responses: [Response
   prove every option in counted_options(counting(responses)) {
     every x in option.attributes { not x.is_nan() }
   }
-}
-
-// Returns the number of each response's person, and how many people there are.
-fn number_people(responses: [read Response]) -> (List<Size>, Size) {
-  var number_of = Map<Text, Size>(), person_of = List<Size>(), count: Size = 0
-  for response in responses {
-    person = if response.name() is some(name) {
-      number_of.get_or_insert(name, count)
-    } else {
-      count
-    }
-
-    person_of.push(person)
-    if person == count { count += 1 }
-  }
-
-  (person_of, count)
 }

@@ -1,10 +1,90 @@
-// The shares of a market whose menus each stand for some number of people.
+// The shares of a whole market, whose menus each stand for one person or for many.
 
 part of choices
 
 import ./numeric/factors
 import ./numeric/proportions
 import ./numeric/tally { Tally }
+
+// Why a population has no shares. The number is a menu's index.
+pub type MarketError = no_menus | bad_menu(Int, MenuError) | bad_factor(Int)
+
+pub MarketError is Shown {
+  fn text(self) -> Text {
+    match self {
+      :no_menus => "there are no menus"
+      :bad_menu(index, reason) => "menu {index}: {reason}"
+      :bad_factor(index) => "menu {index} needs a factor that's finite and not negative"
+    }
+  }
+}
+
+spec fn is_listed(name: Str, menus: [List<Option>]) -> Bool {
+  any menu in menus {
+    any option in menu { option.name == name }
+  }
+}
+
+spec fn is_on_offer(name: Str, menus: [List<Option>]) -> Bool {
+  any menu in menus {
+    any option in menu { option.name == name and option.is_available }
+  }
+}
+
+// Returns the share of a population that's expected to choose each name, given each person's menu.
+// Names are in the order in which they first appear.
+pub fn Model.market_shares(self, menus: [List<Option>]) -> Map<Text, F64> fails MarketError {
+  claim never fails :bad_factor(_)
+  claim (fails :no_menus) == menus.is_empty()
+  claim (fails :bad_menu(_, _)) == any menu in menus { not @accepts(menu) }
+  claim if fails :bad_menu(index, fault) {
+    0 <= index < menus.size and not @accepts(menus[index]) and @finds_fault(menus[index], fault)
+  }
+
+  claim if succeeds { proportions.make_a_whole(result.values()) }
+  claim if succeeds {
+    every name: Text { result.has(name) == is_listed(name, menus) }
+  }
+
+  claim if succeeds {
+    every name, share in result { share == 0.0 or is_on_offer(name, menus) }
+  }
+
+  if menus.is_empty() { fail :no_menus }
+
+  // Dividing by the number of menus would leave the long sums' rounding in the shares.
+  proportions.by_name(@head_counts(menus))
+}
+
+// Returns the number of people who are expected to choose each name.
+fn Model.head_counts(self, menus: [List<Option>]) -> Map<Text, Tally> fails MarketError {
+  claim never fails :no_menus
+  claim never fails :bad_factor(_)
+  claim (fails :bad_menu(_, _)) == any menu in menus { not @accepts(menu) }
+  claim if fails :bad_menu(index, fault) {
+    0 <= index < menus.size and not @accepts(menus[index]) and @finds_fault(menus[index], fault)
+  }
+
+  claim if succeeds {
+    every name: Text { result.has(name) == is_listed(name, menus) }
+  }
+
+  claim if succeeds {
+    every name, count in result { count == Tally {} or is_on_offer(name, menus) }
+  }
+
+  var totals = Map<Text, Tally>()
+  for index, menu in menus {
+    shares = @shares(menu) catch reason { fail :bad_menu(index, reason) }
+    for at, option in menu {
+      invariant every name, count in totals { count == Tally {} or is_on_offer(name, menus) }
+
+      totals.get_or_insert(option.name, Tally {}).add(shares[at])
+    }
+  }
+
+  totals
+}
 
 // A part of a market that faces one menu. Its factor is how many choices it stands for.
 pub data Segment { menu: List<Option>, factor: F64 = 1.0 }
