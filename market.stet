@@ -52,38 +52,16 @@ pub fn Model.market_shares(self, menus: [List<Option>]) -> Map<Text, F64> fails 
 
   if menus.is_empty() { fail :no_menus }
 
-  // Dividing by the number of menus would leave the long sums' rounding in the shares.
-  proportions.by_name(@head_counts(menus))
-}
-
-// Returns the number of people who are expected to choose each name.
-fn Model.head_counts(self, menus: [List<Option>]) -> Map<Text, Tally> fails MarketError {
-  claim never fails :no_menus
-  claim never fails :bad_factor(_)
-  claim (fails :bad_menu(_, _)) == any menu in menus { not @accepts(menu) }
-  claim if fails :bad_menu(index, fault) {
-    0 <= index < menus.size and not @accepts(menus[index]) and @finds_fault(menus[index], fault)
-  }
-
-  claim if succeeds {
-    every name: Text { result.has(name) == is_listed(name, menus) }
-  }
-
-  claim if succeeds {
-    every name, count in result { count == Tally {} or is_on_offer(name, menus) }
-  }
-
-  var totals = Map<Text, Tally>()
+  var counts = Map<Text, Tally>()
   for index, menu in menus {
-    shares = @shares(menu) catch reason { fail :bad_menu(index, reason) }
-    for at, option in menu {
-      invariant every name, count in totals { count == Tally {} or is_on_offer(name, menus) }
+    invariant every name: Text { counts.has(name) == is_listed(name, menus[..index]) }
+    invariant every name, count in counts { count == Tally {} or is_on_offer(name, menus) }
 
-      totals.get_or_insert(option.name, Tally {}).add(shares[at])
-    }
+    @count_choices(menu, 1.0, edit counts) catch reason { fail :bad_menu(index, reason) }
   }
 
-  totals
+  // Dividing by the number of menus would leave the long sums' rounding in the shares.
+  proportions.by_name(counts)
 }
 
 // A part of a market that faces one menu. Its factor is how many choices it stands for.
@@ -131,40 +109,48 @@ pub fn Model.expanded_shares(self, segments: [Segment]) -> Map<Text, F64> fails 
     }
   }
 
-  totals = @expanded_counts(segments)
+  // A tally is exact for factors that average 1, and would round if a few large ones made the rest
+  // tiny.
+  scaled = factors.averaging_one(segments.map(segment => segment.factor))
+  var counts = Map<Text, Tally>()
+  for index, segment in segments {
+    invariant every name: Text {
+      counts.has(name) == any done in segments[..index] { done.lists(name) }
+    }
+
+    invariant every name, count in counts {
+      count == Tally {} or any one in segments { one.offers(name) }
+    }
+
+    people = if segment.factor > 0.0 { scaled[index] } else { 0.0 }
+    @count_choices(segment.menu, people, edit counts) catch reason { fail :bad_menu(index, reason) }
+    if is_bad_amount(segment.factor) { fail :bad_factor(index) }
+  }
+
   if segments.all(segment => segment.factor == 0.0) { fail :no_menus }
-  proportions.by_name(totals)
+  proportions.by_name(counts)
 }
 
-// Returns `head_counts`, for factors that average 1. A tally is exact for totals of that size, and
-// would round if a few large factors made the rest tiny.
-fn Model.expanded_counts(self, segments: [Segment]) -> Map<Text, Tally> fails MarketError {
-  claim never fails :no_menus
-  claim succeeds == every segment in segments { @accepts_segment(segment) }
-  claim if fails error { @blames(segments, error) }
+// Adds to each name's count the number of these people who are expected to choose it from a menu.
+fn Model.count_choices(self, menu: [Option], people: F64, edit counts: Map<Text, Tally>)
+    fails MenuError {
+  claim succeeds == @accepts(menu)
+  claim if fails fault { @finds_fault(menu, fault) }
   claim if succeeds {
     every name: Text {
-      result.has(name) == any segment in segments { segment.lists(name) }
+      counts.has(name) == ((old counts).has(name) or any option in menu { option.name == name })
     }
   }
 
-  claim if succeeds {
-    every name, count in result {
-      count == Tally {} or any segment in segments { segment.offers(name) }
-    }
+  claim every name, count in counts {
+    count == Tally {}
+      or identical((old counts).get(name), count)
+      or (people > 0.0 and any option in menu { option.name == name and option.is_available })
   }
 
-  scaled = factors.averaging_one(segments.map(segment => segment.factor))
-  var totals = Map<Text, Tally>()
-  for index, segment in segments {
-    shares = @shares(segment.menu) catch reason { fail :bad_menu(index, reason) }
-    if is_bad_amount(segment.factor) { fail :bad_factor(index) }
-
-    for at, option in segment.menu {
-      edit total = totals.get_or_insert(option.name, Tally {})
-      if option.is_available and segment.factor > 0.0 { total.add(scaled[index] * shares[at]) }
-    }
+  shares = @shares(menu)
+  for at, option in menu {
+    edit count = counts.get_or_insert(option.name, Tally {})
+    if option.is_available and people > 0.0 { count.add(people * shares[at]) }
   }
-
-  totals
 }
