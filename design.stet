@@ -20,7 +20,25 @@ pub fn Design.parameters(self) -> List<Parameter> {
     + @nests.map(nest => Parameter.dissimilarity(nest.name))
 }
 
-fn Design.holds(self, parameter: Parameter) -> Bool { @held.any(pair => pair.0 == parameter) }
+spec fn Design.holds(self, parameter: Parameter) -> Bool {
+  any pair in @held { pair.0 == parameter }
+}
+
+// A design, with what it holds indexed by parameter. A fit makes one, and each of its steps asks
+// that what's held.
+type Plan { design: read Design, held: Map<Parameter, F64> }
+  claim every parameter: Parameter { @held.has(parameter) == @design.holds(parameter) }
+  claim if @design.held.all_distinct(pair => pair.0) {
+    every (parameter, value) in @design.held { identical(@held.get(parameter), value) }
+  }
+
+fn Plan.of(design: Design) -> Plan { Plan { design, held: Map.of_pairs(design.held) } }
+
+fn Plan.holds(self, parameter: Parameter) -> Bool {
+  claim result == @design.holds(parameter)
+
+  @held.has(parameter)
+}
 
 spec fn Design.can_hold(self) -> Bool {
   @held.all_distinct(pair => pair.0) and every pair in @held { @parameters().has(pair.0) }
@@ -30,20 +48,19 @@ fn Design.check(self) fails ModelError {
   claim if succeeds { @can_hold() }
 
   check_values(@held)
-  _ = @model_at(@start())
-}
-
-// Returns the point at which all options are equally likely, but for the values that are held.
-fn Design.start(self) -> List<F64> fails ModelError {
   parameters = @parameters()
-  var point = parameters.map(parameter => if parameter is :dissimilarity(_) { 1.0 } else { 0.0 })
-  index_of = Map.of_pairs(List.filled_by(parameters.size, at => (parameters[at], at)))
-  for (parameter, value) in @held {
-    at = index_of.get(parameter) else fail :unknown(parameter)
-    point[at] = value
+  known = Set.of(parameters)
+  for (parameter, _) in @held {
+    if not known.has(parameter) { fail :unknown(parameter) }
   }
 
-  point
+  // Any other mistake in a design is one in its models too, whatever their numbers.
+  _ = @model_at(parameters.map(parameter => parameter.neutral_value()))
+}
+
+// Returns the value at which a parameter makes no difference to any share.
+fn Parameter.neutral_value(self) -> F64 {
+  if self is :dissimilarity(_) { 1.0 } else { 0.0 }
 }
 
 // Whether an attribute's weight is asked for, though no menu offers two values of it.
@@ -54,19 +71,21 @@ spec fn Design.is_hopeless(self, attribute: Size, records: [Record]) -> Bool {
 }
 
 // Returns the attributes whose weights are asked for, though they never differ.
-fn Design.never_differing(self, differs: pure fn(Size) -> Bool) -> List<Text> {
-  claim every at in 0..@attributes.size {
-    if not @holds(:weight(@attributes[at])) and not differs(at) { result.has(@attributes[at]) }
+fn Plan.never_differing(self, differs: pure fn(Size) -> Bool) -> List<Text> {
+  claim every at in 0..@design.attributes.size {
+    if not @holds(:weight(@design.attributes[at])) and not differs(at) {
+      result.has(@design.attributes[at])
+    }
   }
 
   claim every name in result {
-    any at in 0..@attributes.size {
-      @attributes[at] == name and not @holds(:weight(name)) and not differs(at)
+    any at in 0..@design.attributes.size {
+      @design.attributes[at] == name and not @holds(:weight(name)) and not differs(at)
     }
   }
 
   var names = List<Text>()
-  for at, name in @attributes {
+  for at, name in @design.attributes {
     if not @holds(:weight(name)) and not differs(at) { names.push(name) }
   }
 
@@ -88,9 +107,10 @@ spec fn Design.is_stranger(self, name: Text, records: [Record]) -> Bool {
 
 // Returns the members of nests, and then the other options with held constants, that no record
 // lists, even as unavailable.
-fn Design.never_listed(self, records: [read Record]) -> List<Text> {
+fn Plan.never_listed(self, records: [read Record]) -> List<Text> {
   claim every name: Text {
-    result.has(name) == (@relies_on(name) and every record in records { not record.lists(name) })
+    result.has(name)
+      == (@design.relies_on(name) and every record in records { not record.lists(name) })
   }
 
   names = @relied_on()
@@ -98,20 +118,22 @@ fn Design.never_listed(self, records: [read Record]) -> List<Text> {
   names.filter(name => unseen.has(name))
 }
 
-fn Design.relied_on(self) -> List<Text> {
-  claim every name: Text { result.has(name) == @relies_on(name) }
+fn Plan.relied_on(self) -> List<Text> {
+  claim every name: Text { result.has(name) == @design.relies_on(name) }
 
-  members = @nests.flat_map(nest => nest.members)
-  (nested, held) = (Set.of(members), Map.of_pairs(@held))
-  members + @constants.filter(name => held.has(:constant(name)) and not nested.has(name))
+  members = @design.nests.flat_map(nest => nest.members)
+  nested = Set.of(members)
+  members + @design.constants.filter(name => @holds(:constant(name)) and not nested.has(name))
 }
 
-fn Design.width(self) -> Size { @attributes.size + @constants.size }
-
-fn Design.model_at(self, point: [F64]) -> Model fails ModelError {
+// Takes a value for each parameter, in the order of `parameters`.
+fn Design.model_at(self, values: [F64]) -> Model fails ModelError {
   Model.new(
-    List.filled_by(@attributes.size, at => (@attributes[at], point[at])),
-    List.filled_by(@constants.size, at => (@constants[at], point[@attributes.size + at])),
-    List.filled_by(@nests.size, at => (@nests[at], point[@width() + at])),
+    List.filled_by(@attributes.size, at => (@attributes[at], values[at])),
+    List.filled_by(@constants.size, at => (@constants[at], values[@attributes.size + at])),
+    List.filled_by(
+      @nests.size,
+      at => (@nests[at], values[@attributes.size + @constants.size + at]),
+    ),
   )
 }

@@ -106,47 +106,47 @@ fn Model.column(self, attribute: Str) -> Size fails TradeOffError {
   @weights.find_where(pair => pair.0 == attribute) else fail :unknown_attribute(attribute)
 }
 
-// `searched` has the parameter of each of the peak's numbers. The design holds any others.
+// Puts a peak's numbers back in the caller's units, beside those that are held.
 fn Fit.from_peak(
   take peak: search.Peak,
   take units: List<F64>,
-  searched: [Parameter],
-  design: Design,
+  layout: Layout,
+  plan: Plan,
   take lone: Set<Parameter> = Set(),
 ) -> Fit fails ModelError {
-  claim if succeeds and design.can_hold() { result.keeps(design.held) }
-  claim if succeeds { result.model.follows(design) }
+  claim if succeeds and plan.design.can_hold() { result.keeps(plan.design.held) }
+  claim if succeeds { result.model.follows(plan.design) }
   claim if succeeds {
     every parameter, found in result.estimates {
       found.standard_error is none
-        or (design.parameters().has(parameter)
-          and not design.holds(parameter)
+        or (plan.design.parameters().has(parameter)
+          and not plan.design.holds(parameter)
           and not (old lone).has(parameter))
     }
   }
 
-  parameters = design.parameters()
-  (held, places) = (Map.of_pairs(design.held), Set.of(searched))
+  parameters = plan.design.parameters()
+  searched = Set.of(layout.parameters)
   found = parameters.map(parameter => {
     // A held value would be rounded on its way to the search's units and back.
-    if held.get(parameter) is some(value) { return Estimate { value, standard_error: none } }
+    if plan.held.get(parameter) is some(value) { return Estimate { value, standard_error: none } }
 
-    k = places.position(parameter) else panic("a parameter is held or searched for")
+    k = searched.position(parameter) else panic("a parameter is held or searched for")
     value = peak.point[k] / units[k]
     if lone.has(parameter) { return Estimate { value, standard_error: none } }
 
-    slopes = List.filled_by(units.size, at => if at == k { 1.0 } else { 0.0 })
+    slopes = List.filled_by(units.size, other => if other == k { 1.0 } else { 0.0 })
     Estimate { value, standard_error: peak.standard_error(slopes).map(error => error / units[k]) }
   })
 
-  model = design.model_at(found.map(estimate => estimate.value))
+  model = plan.design.model_at(found.map(estimate => estimate.value))
   prove parameters.all_distinct(parameter => parameter)
 
   var estimates = Map<Parameter, Estimate>()
-  for k, parameter in parameters {
-    invariant every done in 0..k { identical(estimates.get(parameters[done]), found[done]) }
+  for at, parameter in parameters {
+    invariant every done in 0..at { identical(estimates.get(parameters[done]), found[done]) }
 
-    estimates[parameter] = found[k]
+    estimates[parameter] = found[at]
   }
 
   Fit { model, estimates, log_likelihood: peak.log_likelihood, peak, units, lone }

@@ -105,14 +105,15 @@ pub fn fit(design: Design, records: [Record]) -> Fit fails FitError | ModelError
   if not rejected.is_empty() { fail FitError.rejected(rejected) }
   if records.is_empty() { fail FitError.no_records }
 
-  hopeless = design.never_differing(at => records.any(record => record.differs_in(at)))
+  plan = Plan.of(design)
+  hopeless = plan.never_differing(at => records.any(record => record.differs_in(at)))
   if not hopeless.is_empty() { fail FitError.never_differs(hopeless) }
 
   design.check()
-  strangers = design.never_listed(records.map(record => record))
+  strangers = plan.never_listed(records.map(record => record))
   if not strangers.is_empty() { fail FitError.never_listed(strangers) }
 
-  estimate(design, records)
+  estimate(plan, records)
 }
 
 // Whether a failure is one that's only found once the records and the design have been checked.
@@ -120,15 +121,15 @@ spec fn FitError.is_numeric(self) -> Bool {
   self is not :no_records | :rejected(_) | :unfillable(_) | :never_differs(_) | :never_listed(_)
 }
 
-fn estimate(design: Design, records: [Record]) -> Fit fails FitError | ModelError {
+fn estimate(plan: Plan, records: [Record]) -> Fit fails FitError | ModelError {
   claim if fails FitError(reason) { reason.is_numeric() }
-  claim if succeeds and design.can_hold() { result.keeps(design.held) }
-  claim if succeeds { result.model.follows(design) }
+  claim if succeeds and plan.design.can_hold() { result.keeps(plan.design.held) }
+  claim if succeeds { result.model.follows(plan.design) }
 
-  layout = design.layout()
+  layout = plan.layout()
   var sample = layout.sample(records.map(record => record), factors: none)
   (peak, units) = find_peak(layout, edit sample)
-  Fit.from_peak(peak, units, layout.parameters, design)
+  Fit.from_peak(peak, units, layout, plan)
 }
 
 // Rescales a sample's columns, and returns its peak with the unit of each of the point's numbers.
@@ -143,7 +144,9 @@ fn find_peak(layout: Layout, edit sample: Sample) -> (search.Peak, List<F64>) fa
     sample.is_in_range(k) and (start[k] / units[k]).is_near(given[k], 1e-15 * given[k].abs())
   })
 
-  tiny = layout.held_nests.filter(pair => pair.1 < F64.smallest_normal()).map(pair => pair.0)
+  tiny = layout.held_nests
+    .filter(pair => pair.1 < F64.smallest_normal())
+    .map(pair => Parameter.dissimilarity(pair.0.name))
   check_range(extreme + tiny)
   peak = search.maximize(sample, start, layout.free) catch obstacle {
     fail explain(search.confirm(obstacle, sample, start, layout.free), layout.parameters)

@@ -6,6 +6,9 @@ import ./numeric/likelihood { Sample }
 
 // Each number in a point costs time in every record. A design may hold thousands of constants and
 // dissimilarities, of which a record has only a few, so those are left out and looked up by name.
+//
+// So a point can be shorter than `Design.parameters`. An index `k` is always into a point, and only
+// a layout says which parameter that is. Everywhere else, a parameter goes by its `Parameter`.
 type Layout {
   // A point has every weight, and then the constants and the dissimilarities that aren't held.
   parameters: List<Parameter>,
@@ -19,39 +22,41 @@ type Layout {
   offset_of: Map<Text, F64>,
   // The nests that are held are numbered after the others.
   nest_of: Map<Text, Size>,
-  held_nests: List<(Parameter, F64)>,
+  held_nests: List<(Nest, F64)>,
 }
 
-fn Design.layout(self) -> Layout fails ModelError {
-  held = Map.of_pairs(@held)
-  free_nests = @nests.filter(nest => not held.has(:dissimilarity(nest.name)))
-  held_nests = @nests.filter(nest => held.has(:dissimilarity(nest.name)))
-  searched = Design {
-    attributes: @attributes,
-    constants: @constants.filter(name => not held.has(:constant(name))),
-    nests: free_nests,
-    held: @held.filter(pair => pair.0 is :weight(_)),
+fn Plan.layout(self) -> Layout fails ModelError {
+  var parameters = @design.attributes.map(name => Parameter.weight(name))
+  var column_of = Map<Text, Size>(), offset_of = Map<Text, F64>()
+  for name in @design.constants {
+    if @held.get(:constant(name)) is some(value) {
+      offset_of[name] = value
+    } else {
+      column_of[name] = parameters.size
+      parameters.push(:constant(name))
+    }
   }
 
-  parameters = searched.parameters()
-  var column_of = Map<Text, Size>(), offset_of = Map<Text, F64>()
-  for at, name in searched.constants { column_of[name] = @attributes.size + at }
-  for (parameter, value) in @held {
-    if parameter is :constant(name) { offset_of[name] = value }
+  width = parameters.size
+  var nests = List<Nest>(), held_nests = List<(Nest, F64)>()
+  for nest in @design.nests {
+    if @held.get(:dissimilarity(nest.name)) is some(value) {
+      held_nests.push((nest, value))
+    } else {
+      nests.push(nest)
+      parameters.push(:dissimilarity(nest.name))
+    }
   }
 
   Layout {
-    free: List.filled_by(parameters.size, k => Size(k)).filter(k => not held.has(parameters[k])),
+    free: List.filled_by(parameters.size, k => Size(k)).filter(k => not @holds(parameters[k])),
+    start: parameters.map(parameter => @held.get(parameter) else parameter.neutral_value()),
     parameters,
-    start: searched.start(),
-    width: searched.width(),
+    width,
     column_of,
     offset_of,
-    nest_of: index_members(free_nests + held_nests),
-    held_nests: held_nests.map(nest => {
-      parameter = Parameter.dissimilarity(nest.name)
-      (parameter, held[parameter])
-    }),
+    nest_of: index_members(nests + held_nests.map(pair => pair.0)),
+    held_nests,
   }
 }
 

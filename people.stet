@@ -59,37 +59,37 @@ spec fn Fit.errors_rest_on_several(self, design: Design, counted: [read Response
 
 // Returns the estimated parameters that only one person's responses bear on. That person's gradient
 // is about zero at the peak, so the formula for a survey's errors would make them look certain.
-fn Design.lone_parameters(self, counted: [read Response]) -> Set<Parameter> {
-  claim every parameter in @parameters() {
-    @holds(parameter) or result.has(parameter) or parameter.rests_on_several(self, counted)
+fn Plan.lone_parameters(self, counted: [read Response]) -> Set<Parameter> {
+  claim every parameter in @design.parameters() {
+    @design.holds(parameter)
+      or result.has(parameter)
+      or parameter.rests_on_several(@design, counted)
   }
 
-  held = Map.of_pairs(@held)
   var lone = Set<Parameter>()
-  for k, parameter in @parameters() {
-    if not held.has(parameter) and @is_lone(k, counted) { lone.add(parameter) }
+  for parameter in @design.parameters() {
+    if not @holds(parameter) and @design.is_lone(parameter, counted) { lone.add(parameter) }
   }
 
   lone
 }
 
-// Whether the responses that bear on the parameter at this index are all one person's.
-fn Design.is_lone(self, k: Size, counted: [read Response]) -> Bool {
-  claim result or @parameters()[k].rests_on_several(self, counted)
+// Whether the responses that bear on one of a design's parameters are all one person's.
+fn Design.is_lone(self, parameter: Parameter, counted: [read Response]) -> Bool {
+  claim result or parameter.rests_on_several(self, counted)
 
-  if k < @attributes.size {
-    return are_one_persons(counted, record => record.differs_in(k))
+  match parameter {
+    :weight(name) => {
+      attribute = @attributes.find(name) else panic("the design has this attribute")
+      are_one_persons(counted, record => record.differs_in(attribute))
+    }
+    :constant(name) => are_one_persons(counted, record => record.offers_beside_another(name))
+    :dissimilarity(name) => {
+      nest = @nests.first_where(one => one.name == name) else panic("the design has this nest")
+      members = Set.of(nest.members)
+      are_one_persons(counted, record => record.offers_two_of(members))
+    }
   }
-
-  if k < @width() {
-    return are_one_persons(
-      counted,
-      record => record.offers_beside_another(@constants[k - @attributes.size]),
-    )
-  }
-
-  members = Set.of(@nests[k - @width()].members)
-  are_one_persons(counted, record => record.offers_two_of(members))
 }
 
 // Whether the responses whose records pass a test are all by one person.

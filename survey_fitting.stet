@@ -83,7 +83,7 @@ pub fn fit_survey(design: Design, responses: [Response], gaps: Gaps = :reject) -
 
   // A record that doesn't count has no effect on a fit, since that follows from the others alone.
   claim if succeeds {
-    identical(result, estimate_survey(design, counting(responses), result.filled))
+    identical(result, estimate_survey(Plan.of(design), counting(responses), result.filled))
   }
 
   rejected = survey_rejections(responses, design.attributes.size, gaps)
@@ -92,25 +92,28 @@ pub fn fit_survey(design: Design, responses: [Response], gaps: Gaps = :reject) -
 
   counted = counting(responses)
   filled = if gaps is :fill { fillings(design.attributes, counted_options(counted)) } else { Map() }
-  hopeless = design.never_differing_in(responses)
+  plan = Plan.of(design)
+  hopeless = plan.never_differing_in(responses)
   if not hopeless.is_empty() { fail FitError.never_differs(hopeless) }
 
   design.check()
-  strangers = design.never_listed(responses.map(response => response.record))
+  strangers = plan.never_listed(responses.map(response => response.record))
   if not strangers.is_empty() { fail FitError.never_listed(strangers) }
 
-  estimate_survey(design, counted, filled)
+  estimate_survey(plan, counted, filled)
 }
 
 // This is `never_differing`, for the records that have a positive factor.
-fn Design.never_differing_in(self, responses: [Response]) -> List<Text> {
+fn Plan.never_differing_in(self, responses: [Response]) -> List<Text> {
   proved require every response in responses { is_sound_amount(response.factor) }
-  claim every at in 0..@attributes.size {
-    if @is_hopeless_in(at, responses) { result.has(@attributes[at]) }
+  claim every at in 0..@design.attributes.size {
+    if @design.is_hopeless_in(at, responses) { result.has(@design.attributes[at]) }
   }
 
   claim every name in result {
-    any at in 0..@attributes.size { @attributes[at] == name and @is_hopeless_in(at, responses) }
+    any at in 0..@design.attributes.size {
+      @design.attributes[at] == name and @design.is_hopeless_in(at, responses)
+    }
   }
 
   @never_differing(at => {
@@ -134,13 +137,13 @@ spec fn Design.is_stranger_to(self, name: Text, responses: [Response]) -> Bool {
   }
 }
 
-fn estimate_survey(design: Design, counted: [read Response], take filled: Map<Field, F64>) -> Fit
+fn estimate_survey(plan: Plan, counted: [read Response], take filled: Map<Field, F64>) -> Fit
     fails FitError | ModelError {
   claim if fails FitError(reason) { reason.is_numeric() }
-  claim if succeeds and design.can_hold() { result.keeps(design.held) }
-  claim if succeeds { result.model.follows(design) }
+  claim if succeeds and plan.design.can_hold() { result.keeps(plan.design.held) }
+  claim if succeeds { result.model.follows(plan.design) }
   claim if succeeds { identical(result.filled, filled) }
-  claim if succeeds { result.errors_rest_on_several(design, counted) }
+  claim if succeeds { result.errors_rest_on_several(plan.design, counted) }
 
   (person_of, person_count) = number_people(counted)
 
@@ -148,12 +151,12 @@ fn estimate_survey(design: Design, counted: [read Response], take filled: Map<Fi
   // of records, so they're made to total the number of people.
   mean = F64(person_count) / F64(counted.size)
   scaled = factors.averaging_one(counted.map(response => response.factor)).map(one => one * mean)
-  layout = design.layout()
+  layout = plan.layout()
   confounded = if filled.is_empty() { [] } else { layout.confounded_when_whole(counted) }
   var sample = if filled.is_empty() {
     layout.sample(counted.map(response => response.record), scaled)
   } else {
-    records = counted.map(response => response.record.filled_with(filled, design.attributes))
+    records = counted.map(response => response.record.filled_with(filled, plan.design.attributes))
     layout.sample(records.map(record => record), scaled)
   }
 
@@ -165,8 +168,8 @@ fn estimate_survey(design: Design, counted: [read Response], take filled: Map<Fi
   if not confounded.is_empty() { fail FitError.confounded(confounded) }
 
   reported = peak.for_survey(sample, person_of, person_count) else fail FitError.not_converged
-  lone = design.lone_parameters(counted)
-  Fit { ..Fit.from_peak(reported, units, layout.parameters, design, lone), filled }
+  lone = plan.lone_parameters(counted)
+  Fit { ..Fit.from_peak(reported, units, layout, plan, lone), filled }
 }
 
 // Wherever it's put, a record with a factor of 0 changes nothing in a fit that succeeds.
