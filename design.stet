@@ -63,30 +63,41 @@ fn Parameter.neutral_value(self) -> F64 {
   if self is :dissimilarity(_) { 1.0 } else { 0.0 }
 }
 
+// The checks that both fits make of a design, given sound records. Only those that are `present`
+// can make an attribute differ, but any can list an option.
+fn Plan.check_against(self, records: [read Record], present: [read Record])
+    fails FitError | ModelError {
+  attributes = @never_differing(present)
+  if not attributes.is_empty() { fail FitError.never_differs(attributes) }
+
+  @design.check()
+  options = @never_listed(records)
+  if not options.is_empty() { fail FitError.never_listed(options) }
+}
+
 // Whether an attribute's weight is asked for, though no menu offers two values of it.
-spec fn Design.is_hopeless(self, attribute: Size, records: [Record]) -> Bool {
+spec fn Design.never_differs(self, attribute: Size, records: [read Record]) -> Bool {
   attribute < @attributes.size
-    and (every pair in @held { pair.0 != :weight(@attributes[attribute]) })
+    and not @holds(:weight(@attributes[attribute]))
     and every record in records { not record.contrasts(attribute) }
 }
 
 // Returns the attributes whose weights are asked for, though they never differ.
-fn Plan.never_differing(self, differs: pure fn(Size) -> Bool) -> List<Text> {
-  claim every at in 0..@design.attributes.size {
-    if not @holds(:weight(@design.attributes[at])) and not differs(at) {
-      result.has(@design.attributes[at])
-    }
+fn Plan.never_differing(self, records: [read Record]) -> List<Text> {
+  claim every at, name in @design.attributes {
+    if @design.never_differs(at, records) { result.has(name) }
   }
 
   claim every name in result {
     any at in 0..@design.attributes.size {
-      @design.attributes[at] == name and not @holds(:weight(name)) and not differs(at)
+      @design.attributes[at] == name and @design.never_differs(at, records)
     }
   }
 
   var names = List<Text>()
   for at, name in @design.attributes {
-    if not @holds(:weight(name)) and not differs(at) { names.push(name) }
+    if @holds(:weight(name)) { continue }
+    if not records.any(record => record.differs_in(at)) { names.push(name) }
   }
 
   names
@@ -99,19 +110,14 @@ spec fn Design.relies_on(self, name: Text) -> Bool {
 }
 
 // Whether an option is in a nest or has a held constant, though no record lists it.
-spec fn Design.is_stranger(self, name: Text, records: [Record]) -> Bool {
-  @relies_on(name) and every record in records {
-    every option in record.options { option.name != name }
-  }
+spec fn Design.is_never_listed(self, name: Text, records: [read Record]) -> Bool {
+  @relies_on(name) and every record in records { not record.lists(name) }
 }
 
 // Returns the members of nests, and then the other options with held constants, that no record
 // lists, even as unavailable.
 fn Plan.never_listed(self, records: [read Record]) -> List<Text> {
-  claim every name: Text {
-    result.has(name)
-      == (@design.relies_on(name) and every record in records { not record.lists(name) })
-  }
+  claim every name: Text { result.has(name) == @design.is_never_listed(name, records) }
 
   names = @relied_on()
   unseen = unlisted(Set.of(names), records)

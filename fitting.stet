@@ -68,7 +68,7 @@ pub fn fit(design: Design, records: [Record]) -> Fit fails FitError | ModelError
   claim (fails FitError.rejected(_)) == not are_sound
   claim if fails FitError.rejected(all) { all == rejections(records, design.attributes.size) }
   claim every at in 0..design.attributes.size {
-    if are_sound and not records.is_empty() and design.is_hopeless(at, records) {
+    if are_sound and not records.is_empty() and design.never_differs(at, records) {
       fails FitError.never_differs(names) and names.has(design.attributes[at])
     }
   }
@@ -76,19 +76,19 @@ pub fn fit(design: Design, records: [Record]) -> Fit fails FitError | ModelError
   claim if fails FitError.never_differs(names) {
     not names.is_empty() and every name in names {
       any at in 0..design.attributes.size {
-        design.attributes[at] == name and design.is_hopeless(at, records)
+        design.attributes[at] == name and design.never_differs(at, records)
       }
     }
   }
 
   claim if fails FitError.never_listed(names) {
     not names.is_empty()
-      and every name: Text { names.has(name) == design.is_stranger(name, records) }
+      and every name: Text { names.has(name) == design.is_never_listed(name, records) }
   }
 
   // Only a failure that comes earlier can take the place of `never_listed`.
   claim every name: Text {
-    if design.is_stranger(name, records) {
+    if design.is_never_listed(name, records) {
       (fails FitError.never_listed(_))
         or (fails FitError.no_records)
         or (fails FitError.rejected(_))
@@ -106,14 +106,9 @@ pub fn fit(design: Design, records: [Record]) -> Fit fails FitError | ModelError
   if records.is_empty() { fail FitError.no_records }
 
   plan = Plan.of(design)
-  hopeless = plan.never_differing(at => records.any(record => record.differs_in(at)))
-  if not hopeless.is_empty() { fail FitError.never_differs(hopeless) }
-
-  design.check()
-  strangers = plan.never_listed(records.map(record => record))
-  if not strangers.is_empty() { fail FitError.never_listed(strangers) }
-
-  estimate(plan, records)
+  borrowed: List<read Record> = records.map(record => record)
+  plan.check_against(borrowed, present: borrowed)
+  estimate(plan, borrowed)
 }
 
 // Whether a failure is one that's only found once the records and the design have been checked.
@@ -121,13 +116,13 @@ spec fn FitError.is_numeric(self) -> Bool {
   self is not :no_records | :rejected(_) | :unfillable(_) | :never_differs(_) | :never_listed(_)
 }
 
-fn estimate(plan: Plan, records: [Record]) -> Fit fails FitError | ModelError {
+fn estimate(plan: Plan, records: [read Record]) -> Fit fails FitError | ModelError {
   claim if fails FitError(reason) { reason.is_numeric() }
   claim if succeeds and plan.design.can_hold() { result.keeps(plan.design.held) }
   claim if succeeds { result.model.follows(plan.design) }
 
   layout = plan.layout()
-  var sample = layout.sample(records.map(record => record), factors: none)
+  var sample = layout.sample(records, factors: none)
   (peak, units) = find_peak(layout, edit sample)
   Fit.from_peak(peak, units, layout, plan)
 }

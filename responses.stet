@@ -17,6 +17,19 @@ fn Response.name(self) -> Str? {
   if @respondent is some(name) and not name.is_empty() { name } else { none }
 }
 
+// Returns the records with a positive factor. The rest are as if absent.
+fn present_records(responses: [Response]) -> List<read Record> {
+  proved require every response in responses { is_sound_amount(response.factor) }
+  claim identical(result, responses.filter(one => one.factor != 0.0).map(one => one.record))
+
+  var present = List<read Record>()
+  for response in responses {
+    if response.factor > 0.0 { present.push(response.record) }
+  }
+
+  present
+}
+
 // Returns the responses that count.
 fn counting(responses: [Response]) -> List<read Response> {
   claim identical(result, responses.filter(response => response.counts()))

@@ -10,6 +10,8 @@ import ./numeric/factors
 // gaps that are filled as known.
 pub fn fit_survey(design: Design, responses: [Response], gaps: Gaps = :reject) -> Fit
     fails FitError | ModelError {
+  spec records = responses.map(response => response.record)
+  spec present = responses.filter(one => one.factor != 0.0).map(one => one.record)
   spec are_sound = every response in responses { response.is_sound(design.attributes.size, gaps) }
   spec are_absent = every response in responses { response.factor == 0.0 }
   claim (fails FitError.rejected(_)) == not are_sound
@@ -19,7 +21,7 @@ pub fn fit_survey(design: Design, responses: [Response], gaps: Gaps = :reject) -
 
   claim (fails FitError.no_records) == (are_sound and are_absent)
   claim every at in 0..design.attributes.size {
-    if are_sound and not are_absent and design.is_hopeless_in(at, responses) {
+    if are_sound and not are_absent and design.never_differs(at, present) {
       (fails FitError.never_differs(names) and names.has(design.attributes[at]))
         or (gaps is :fill and fails FitError.unfillable(_))
     }
@@ -28,19 +30,19 @@ pub fn fit_survey(design: Design, responses: [Response], gaps: Gaps = :reject) -
   claim if fails FitError.never_differs(names) {
     not names.is_empty() and every name in names {
       any at in 0..design.attributes.size {
-        design.attributes[at] == name and design.is_hopeless_in(at, responses)
+        design.attributes[at] == name and design.never_differs(at, present)
       }
     }
   }
 
   claim if fails FitError.never_listed(names) {
     not names.is_empty()
-      and every name: Text { names.has(name) == design.is_stranger_to(name, responses) }
+      and every name: Text { names.has(name) == design.is_never_listed(name, records) }
   }
 
   // Only a failure that comes earlier can take the place of `never_listed`.
   claim every name: Text {
-    if design.is_stranger_to(name, responses) {
+    if design.is_never_listed(name, records) {
       (fails FitError.never_listed(_))
         or (fails FitError.no_records)
         or (fails FitError.rejected(_))
@@ -93,48 +95,11 @@ pub fn fit_survey(design: Design, responses: [Response], gaps: Gaps = :reject) -
   counted = counting(responses)
   filled = if gaps is :fill { fillings(design.attributes, counted_options(counted)) } else { Map() }
   plan = Plan.of(design)
-  hopeless = plan.never_differing_in(responses)
-  if not hopeless.is_empty() { fail FitError.never_differs(hopeless) }
-
-  design.check()
-  strangers = plan.never_listed(responses.map(response => response.record))
-  if not strangers.is_empty() { fail FitError.never_listed(strangers) }
-
+  plan.check_against(
+    responses.map(response => response.record),
+    present: present_records(responses),
+  )
   estimate_survey(plan, counted, filled)
-}
-
-// This is `never_differing`, for the records that have a positive factor.
-fn Plan.never_differing_in(self, responses: [Response]) -> List<Text> {
-  proved require every response in responses { is_sound_amount(response.factor) }
-  claim every at in 0..@design.attributes.size {
-    if @design.is_hopeless_in(at, responses) { result.has(@design.attributes[at]) }
-  }
-
-  claim every name in result {
-    any at in 0..@design.attributes.size {
-      @design.attributes[at] == name and @design.is_hopeless_in(at, responses)
-    }
-  }
-
-  @never_differing(at => {
-    responses.any(response => response.factor > 0.0 and response.record.differs_in(at))
-  })
-}
-
-// This is `is_hopeless`, for the records that have a positive factor.
-spec fn Design.is_hopeless_in(self, attribute: Size, responses: [Response]) -> Bool {
-  attribute < @attributes.size
-    and (every pair in @held { pair.0 != :weight(@attributes[attribute]) })
-    and every response in responses {
-      response.factor == 0.0 or not response.record.contrasts(attribute)
-    }
-}
-
-// This is `is_stranger`, for records with any factor.
-spec fn Design.is_stranger_to(self, name: Text, responses: [Response]) -> Bool {
-  @relies_on(name) and every response in responses {
-    every option in response.record.options { option.name != name }
-  }
 }
 
 fn estimate_survey(plan: Plan, counted: [read Response], take filled: Map<Field, F64>) -> Fit
