@@ -123,12 +123,16 @@ fn estimate(plan: Plan, records: [read Record]) -> Fit fails FitError | ModelErr
 
   layout = plan.layout()
   var sample = layout.sample(records, factors: none)
-  (peak, units) = find_peak(layout, edit sample)
+  (peak, units) = find_peak(layout, edit sample, search.maximize)
   Fit.from_peak(peak, units, layout, plan)
 }
 
 // Rescales a sample's columns, and returns its peak with the unit of each of the point's numbers.
-fn find_peak(layout: Layout, edit sample: Sample) -> (search.Peak, List<F64>) fails FitError {
+fn find_peak(
+  layout: Layout,
+  edit sample: Sample,
+  maximize: pure fn(Sample, [F64], [Size]) -> search.Peak fails search.Obstacle,
+) -> (search.Peak, List<F64>) fails FitError {
   claim if fails reason { reason.is_numeric() }
 
   units = List.filled_by(sample.width, column => sample.rescale(column))
@@ -143,8 +147,8 @@ fn find_peak(layout: Layout, edit sample: Sample) -> (search.Peak, List<F64>) fa
     .filter(pair => pair.1 < F64.smallest_normal())
     .map(pair => Parameter.dissimilarity(pair.0.name))
   check_range(extreme + tiny)
-  peak = search.maximize(sample, start, layout.free) catch obstacle {
-    fail explain(search.confirm(obstacle, sample, start, layout.free), layout.parameters)
+  peak = maximize(sample, start, layout.free) catch obstacle {
+    fail explain(obstacle, layout.parameters)
   }
 
   check_range(out_of_range(layout.parameters, k => (peak.point[k] / units[k]).is_finite()))

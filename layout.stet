@@ -63,7 +63,7 @@ fn Plan.layout(self) -> Layout fails ModelError {
 // Packs the available options of sound records, with a factor for each if they're a survey's.
 fn Layout.sample(self, records: [read Record], factors: [F64]?) -> Sample {
   known = @held_nests.map(pair => pair.1)
-  var sample = Sample.new(@width, @parameters.size - @width, factors is not none, known)
+  var sample = Sample.new(@width, @parameters.size - @width, known)
   var values = List<F64>(), nests = List<Size?>(), offsets = List<F64>()
   for at, record in records {
     values.clear()

@@ -125,7 +125,7 @@ fn estimate_survey(plan: Plan, counted: [read Response], take filled: Map<Field,
     layout.sample(records.map(record => record), scaled)
   }
 
-  (peak, units) = find_peak(layout, edit sample) catch reason {
+  (peak, units) = find_peak(layout, edit sample, search.maximize_survey) catch reason {
     comes_first = confounded.is_empty() or reason is :no_effect(_) | :confounded(_)
     fail if comes_first { reason } else { FitError.confounded(confounded) }
   }

@@ -19,8 +19,6 @@ pub type Sample {
   // The nests below this index have their dissimilarities in a point, and the others here.
   pub readonly nest_count: Size,
   known_dissimilarities: List<F64>,
-  // Only a survey's menus have factors other than 1.
-  pub readonly is_survey: Bool,
   pub readonly row_count: Size = 0,
   values: List<F64> = [],
   // There's one for each row, less that of the chosen option, or else there are none.
@@ -65,10 +63,9 @@ data Scratch {
 pub fn Sample.new(
   width: Size,
   nest_count: Size,
-  is_survey: Bool = false,
   take known_dissimilarities: List<F64> = [],
 ) -> Sample {
-  Sample { width, nest_count, known_dissimilarities, is_survey }
+  Sample { width, nest_count, known_dissimilarities }
 }
 
 // Adds a menu, given its options' values end to end, the nest of each, and the chosen one's index.
@@ -105,17 +102,13 @@ pub fn Sample.add(
   @menus.push(Menu { start: first_group, end: @groups.size, factor })
 }
 
+pub fn Sample.has_factors(self) -> Bool { @menus.any(menu => menu.factor != 1.0) }
+
 pub fn Sample.without_factors(self) -> Sample {
-  Sample { ..self, is_survey: false, menus: @menus.map(menu => Menu { ..menu, factor: 1.0 }) }
+  Sample { ..self, menus: @menus.map(menu => Menu { ..menu, factor: 1.0 }) }
 }
 
 pub fn Sample.total_factor(self) -> F64 { math.sum_of(@menus, menu => menu.factor) }
-
-// Returns how close to a log-likelihood another has to be to tie with it. In a survey, all that the
-// light records have to say may be less than the usual margin, so only rounding makes a tie.
-pub fn Sample.tie_margin(self, usual: F64, log_likelihood: F64) -> F64 {
-  if @is_survey { min(usual, 2e-15 * (@total_factor() + log_likelihood.abs())) } else { usual }
-}
 
 // Whether all the menus that depend on a dissimilarity come to under a ten-millionth of another.
 pub fn Sample.is_faint(self, k: Size) -> Bool {
@@ -179,7 +172,7 @@ pub fn Sample.rescale(edit self, column: Size) -> F64 {
 
 // A row counts by its factor, so that dividing a menu's among copies doesn't change the path.
 fn Sample.median_magnitude(self, column: Size) -> F64? {
-  if @is_survey {
+  if @has_factors() {
     var counted = List<(F64, F64)>()
     @visit_rows((row, factor) => {
       if row[column] != 0.0 { counted.push((row[column].abs(), factor)) }
@@ -188,6 +181,7 @@ fn Sample.median_magnitude(self, column: Size) -> F64? {
     return if counted.is_empty() { none } else { median.weighted(counted) }
   }
 
+  // With no factors, this finds the same median sooner.
   var sizes = @magnitudes(column)
   if sizes.is_empty() { return none }
 

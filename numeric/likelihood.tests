@@ -45,7 +45,7 @@ test "the derivatives match finite differences" (seed: u16) {
 }
 
 test "a menu with a factor counts as that many copies of it" (seed: u16) {
-  var rng = random.new(seed), expanded = Sample.new(2, 2, true), copied = Sample.new(2, 2)
+  var rng = random.new(seed), expanded = Sample.new(2, 2), copied = Sample.new(2, 2)
   for _ in 0..4 {
     nests = List.filled_by(rng.between(1, 7), _ => nest_choices[rng.below(3)])
     values = List.filled_by(2 * nests.size, _ => rng.normal())

@@ -16,6 +16,17 @@ const least_dissimilarity = 1e-4
 // Each list has the indexes of the numbers that are at fault.
 pub type Ending = peak | unbounded(List<Size>) | collapsed(List<Size>) | stuck
 
+// Whether two log-likelihoods tie within a usual margin, or only if they differ by rounding.
+pub type Ties = usual | by_rounding
+
+// Returns how close to a log-likelihood another has to be to tie with it.
+pub fn Ties.margin(self, usual: F64, sample: Sample, log_likelihood: F64) -> F64 {
+  match self {
+    :usual => usual
+    :by_rounding => min(usual, 2e-15 * (sample.total_factor() + log_likelihood.abs()))
+  }
+}
+
 // Where a climb ended. `moving` has the indexes of the free numbers that no limit holds there.
 pub data Climb { ending: Ending, moving: List<Size>, point: List<F64>, here: Evaluation }
 
@@ -36,11 +47,12 @@ pub spec fn Climb.describes_its_point(self, sample: Sample, free: [Size]) -> Boo
     and (@ending is not :peak or is_peak(sample, @point, free))
 }
 
-pub fn climb(sample: Sample, start: [F64], free: [Size]) -> Climb {
+// Ties only matter if a dissimilarity is free.
+pub fn climb(sample: Sample, start: [F64], free: [Size], ties: Ties = :usual) -> Climb {
   claim result.describes_its_point(sample, free)
 
   var climber = Climber { sample, free, point: start, here: sample.evaluate(start) }
-  ending = climber.run()
+  ending = climber.run(ties)
   Climb { ending, moving: climber.moving(), point: climber.point, here: climber.here }
 }
 
@@ -62,7 +74,7 @@ fn Climber.moving(self) -> List<Size> {
   @free.filter(k => k < @sample.width or @point[k] < 1.0 or @here.gradient[k] < 0.0)
 }
 
-fn Climber.run(edit self) -> Ending {
+fn Climber.run(edit self, ties: Ties) -> Ending {
   claim if result is :peak { @is_at_peak() }
 
   for _ in 0..max_steps {
@@ -81,7 +93,7 @@ fn Climber.run(edit self) -> Ending {
     if not @advance(step) { return :stuck }
 
     is_level = @here.log_likelihood - before <= @rounding()
-    collapsed = @free.filter(k => k >= @sample.width and @has_collapsed(k, is_level))
+    collapsed = @free.filter(k => k >= @sample.width and @has_collapsed(k, is_level, ties))
     if not collapsed.is_empty() { return :collapsed(collapsed) }
   }
 
@@ -90,7 +102,7 @@ fn Climber.run(edit self) -> Ending {
 
 // If the best member of a nest always beats the others, the likelihood levels off long before the
 // dissimilarity gets small. So on level ground, this looks at whether a tiny one is just as good.
-fn Climber.has_collapsed(self, k: Size, is_level: Bool) -> Bool {
+fn Climber.has_collapsed(self, k: Size, is_level: Bool, ties: Ties) -> Bool {
   if @point[k] < least_dissimilarity {
     // A step may overshoot a peak that's just above the limit, and then the next one leads back.
     comes_back = @newton_step() is some(step) and @point[k] + step[k] >= least_dissimilarity
@@ -101,7 +113,7 @@ fn Climber.has_collapsed(self, k: Size, is_level: Bool) -> Bool {
 
   var point = @point
   point[k] = least_dissimilarity
-  margin = @sample.tie_margin(@rounding(), @here.log_likelihood)
+  margin = ties.margin(@rounding(), @sample, @here.log_likelihood)
   @sample.evaluate(point).log_likelihood >= @here.log_likelihood - margin
 }
 
