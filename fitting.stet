@@ -122,8 +122,10 @@ fn estimate(plan: Plan, records: [read Record]) -> Fit fails FitError | ModelErr
   claim if succeeds { result.model.follows(plan.design) }
 
   layout = plan.layout()
-  var sample = layout.sample(records, factors: none)
-  (peak, units) = find_peak(layout, edit sample, search.maximize)
+  var packer = Packer.new(layout)
+  for record in records { packer.add(record) }
+
+  (peak, units) = find_peak(layout, edit packer.sample, search.maximize)
   Fit.from_peak(peak, units, layout, plan)
 }
 

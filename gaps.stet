@@ -169,6 +169,10 @@ spec fn Option.keeps_all_given_in(self, before: Option) -> Bool {
     }
 }
 
+fn Record.has_gap(self) -> Bool {
+  @options.any(option => option.is_available and option.attributes.any(x => x.is_nan()))
+}
+
 fn Record.filled_with(self, filled: Map<Field, F64>, attributes: [Text]) -> Record {
   claim result.chosen == @chosen and result.options.size == @options.size
   claim every at, option in @options { result.options[at].keeps_all_given_in(option) }
@@ -191,24 +195,12 @@ fn Option.filled_with(self, filled: Map<Field, F64>, attributes: [Text]) -> Opti
 // An option is whole unless it has a gap in an attribute whose weight is estimated. Factors are
 // left out, since they can't make parameters confounded, but could make them look so.
 fn Layout.confounded_when_whole(self, counted: [read Response]) -> List<Parameter> {
-  columns = @free.filter(k => k < @width)
-  weights = columns.filter(k => @parameters[k] is :weight(_))
-  var sample = Sample.new(@width, 0), values = List<F64>(), nests = List<Size?>()
+  layout = @columns_only()
+  weights = layout.free.filter(k => @parameters[k] is :weight(_))
+  var packer = Packer.new(layout)
   for response in counted {
-    values.clear()
-    nests.clear()
-
-    // Options are measured from the chosen one, as in a fit. If that's left out, any other will do.
-    var origin: Size = 0
-    for at, option in response.record.options {
-      if not option.is_available or not weights.all(k => option.gives(k)) { continue }
-      if at == response.record.chosen { origin = nests.size }
-      @write_row(option, edit values)
-      nests.push(none)
-    }
-
-    if nests.size >= 2 { sample.add(values, nests, origin) }
+    packer.add_only(response.record, option => weights.all(k => option.gives(k)))
   }
 
-  search.confounded_among(edit sample, columns).map(k => @parameters[k])
+  search.confounded_among(edit packer.sample, layout.free).map(k => @parameters[k])
 }

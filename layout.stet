@@ -60,33 +60,59 @@ fn Plan.layout(self) -> Layout fails ModelError {
   }
 }
 
-// Packs the available options of sound records, with a factor for each if they're a survey's.
-fn Layout.sample(self, records: [read Record], factors: [F64]?) -> Sample {
-  known = @held_nests.map(pair => pair.1)
-  var sample = Sample.new(@width, @parameters.size - @width, known)
-  var values = List<F64>(), nests = List<Size?>(), offsets = List<F64>()
-  for at, record in records {
-    values.clear()
-    nests.clear()
-    offsets.clear()
-    for option in record.options {
-      if not option.is_available { continue }
-      @write_row(option, edit values)
-      nests.push(@nest_of.get(option.name))
-      if not @offset_of.is_empty() { offsets.push(@offset_of.get(option.name) else 0.0) }
-    }
-
-    chosen = record.options[..record.chosen].count(option => option.is_available)
-    sample.add(values, nests, chosen, factors.map(all => all[at]) else 1.0, offsets)
+// Returns the same columns, with no offsets or nests.
+fn Layout.columns_only(self) -> Layout {
+  Layout {
+    parameters: @parameters[..@width],
+    free: @free.filter(k => k < @width),
+    start: @start[..@width],
+    width: @width,
+    column_of: @column_of,
+    offset_of: Map(),
+    nest_of: Map(),
+    held_nests: [],
   }
-
-  sample
 }
 
-// Adds an option's value in each column to a list.
-fn Layout.write_row(self, option: Option, edit values: List<F64>) {
-  first = values.size
-  values.extend(option.attributes)
-  values.grow_to(first + @width, 0.0)
-  if @column_of.get(option.name) is some(column) { values[first + column] = 1.0 }
+// Packs sound records into a sample, one at a time.
+type Packer {
+  layout: read Layout,
+  sample: Sample,
+  // These are working space that's reused from record to record.
+  values: List<F64> = [],
+  nests: List<Size?> = [],
+  offsets: List<F64> = [],
+}
+
+fn Packer.new(layout: Layout) -> Packer {
+  known = layout.held_nests.map(pair => pair.1)
+  Packer { layout, sample: Sample.new(layout.width, layout.parameters.size - layout.width, known) }
+}
+
+fn Packer.add(edit self, record: Record, factor: F64 = 1.0) { @add_only(record, _ => true, factor) }
+
+// Adds a menu of just those of a record's available options that pass a test, if any do.
+fn Packer.add_only(edit self, record: Record, passes: pure fn(Option) -> Bool, factor: F64 = 1.0) {
+  @values.clear()
+  @nests.clear()
+  @offsets.clear()
+
+  // A sample measures options from the chosen one. If that's left out, the first stands in for it.
+  var chosen: Size = 0
+  for at, option in record.options {
+    if not option.is_available or not passes(option) { continue }
+    if at == record.chosen { chosen = @nests.size }
+    @write_row(option)
+  }
+
+  if not @nests.is_empty() { @sample.add(@values, @nests, chosen, factor, @offsets) }
+}
+
+fn Packer.write_row(edit self, option: Option) {
+  first = @values.size
+  @values.extend(option.attributes)
+  @values.grow_to(first + @layout.width, 0.0)
+  if @layout.column_of.get(option.name) is some(column) { @values[first + column] = 1.0 }
+  @nests.push(@layout.nest_of.get(option.name))
+  if not @layout.offset_of.is_empty() { @offsets.push(@layout.offset_of.get(option.name) else 0.0) }
 }

@@ -118,21 +118,23 @@ fn estimate_survey(plan: Plan, counted: [read Response], take filled: Map<Field,
   scaled = factors.averaging_one(counted.map(response => response.factor)).map(one => one * mean)
   layout = plan.layout()
   confounded = if filled.is_empty() { [] } else { layout.confounded_when_whole(counted) }
-  var sample = if filled.is_empty() {
-    layout.sample(counted.map(response => response.record), scaled)
-  } else {
-    records = counted.map(response => response.record.filled_with(filled, plan.design.attributes))
-    layout.sample(records.map(record => record), scaled)
+  var packer = Packer.new(layout)
+  for at, Response { record, .. } in counted {
+    packer.add(
+      if record.has_gap() { record.filled_with(filled, plan.design.attributes) } else { record },
+      scaled[at],
+    )
   }
 
-  (peak, units) = find_peak(layout, edit sample, search.maximize_survey) catch reason {
+  (peak, units) = find_peak(layout, edit packer.sample, search.maximize_survey) catch reason {
     comes_first = confounded.is_empty() or reason is :no_effect(_) | :confounded(_)
     fail if comes_first { reason } else { FitError.confounded(confounded) }
   }
 
   if not confounded.is_empty() { fail FitError.confounded(confounded) }
 
-  reported = peak.for_survey(sample, person_of, person_count) else fail FitError.not_converged
+  reported =
+    peak.for_survey(packer.sample, person_of, person_count) else fail FitError.not_converged
   lone = plan.lone_parameters(counted)
   Fit { ..Fit.from_peak(reported, units, layout, plan, lone), filled }
 }
