@@ -95,10 +95,7 @@ pub fn fit_survey(design: Design, responses: [Response], gaps: Gaps = :reject) -
   counted = counting(responses)
   filled = if gaps is :fill { fillings(design.attributes, counted_options(counted)) } else { Map() }
   plan = Plan.of(design)
-  plan.check_against(
-    responses.map(response => response.record),
-    present: present_records(responses),
-  )
+  plan.check_against(responses.map(one => one.record), present: present_records(responses))
   estimate_survey(plan, counted, filled)
 }
 
@@ -110,33 +107,67 @@ fn estimate_survey(plan: Plan, counted: [read Response], take filled: Map<Field,
   claim if succeeds { identical(result.filled, filled) }
   claim if succeeds { result.errors_rest_on_several(plan.design, counted) }
 
-  (person_of, person_count) = number_people(counted)
-
-  // The search's path depends a little on the factors' total. Splitting a record changes the number
-  // of records, so they're made to total the number of people.
-  mean = F64(person_count) / F64(counted.size)
-  scaled = factors.averaging_one(counted.map(response => response.factor)).map(one => one * mean)
   layout = plan.layout()
   confounded = if filled.is_empty() { [] } else { layout.confounded_when_whole(counted) }
-  var packer = Packer.new(layout)
+
+  (person_of, person_count) = number_people(counted)
+  scaled = scaled_factors(counted, person_count)
+  var sample = layout.survey_sample(counted, scaled, filled, plan.design.attributes)
+  (peak, units) = find_survey_peak(layout, edit sample, confounded)
+
+  reported = peak.for_survey(sample, person_of, person_count) else fail FitError.not_converged
+  Fit { ..Fit.from_peak(reported, units, layout, plan, plan.lone_parameters(counted)), filled }
+}
+
+// The search's path depends a little on the factors' total. Splitting a record changes the number
+// of records, so they're made to total the number of people.
+fn scaled_factors(counted: [read Response], person_count: Size) -> List<F64> {
+  mean = F64(person_count) / F64(counted.size)
+  factors.averaging_one(counted.map(response => response.factor)).map(one => one * mean)
+}
+
+// Packs each record with its scaled factor, and with its gaps filled.
+fn Layout.survey_sample(
+  self,
+  counted: [read Response],
+  scaled: [F64],
+  filled: Map<Field, F64>,
+  attributes: [Text],
+) -> Sample {
+  var packer = Packer.new(self)
   for at, Response { record, .. } in counted {
-    packer.add(
-      if record.has_gap() { record.filled_with(filled, plan.design.attributes) } else { record },
-      scaled[at],
-    )
+    complete = if record.has_gap() { record.filled_with(filled, attributes) } else { record }
+    packer.add(complete, scaled[at])
   }
 
-  (peak, units) = find_peak(layout, edit packer.sample, search.maximize_survey) catch reason {
-    comes_first = confounded.is_empty() or reason is :no_effect(_) | :confounded(_)
-    fail if comes_first { reason } else { FitError.confounded(confounded) }
+  packer.sample
+}
+
+type SearchOutcome = found(search.Peak, List<F64>) | failed(FitError)
+
+// Returns what `find_peak` does, unless the whole options can't tell some parameters apart.
+fn find_survey_peak(
+  layout: Layout,
+  edit sample: Sample,
+  confounded_when_whole: [Parameter],
+) -> (search.Peak, List<F64>) fails FitError {
+  claim if fails reason { reason.is_numeric() }
+
+  outcome = {
+    (peak, units) = find_peak(layout, edit sample, search.maximize_survey)
+    SearchOutcome.found(peak, units)
+  } catch reason {
+    :failed(reason)
   }
 
-  if not confounded.is_empty() { fail FitError.confounded(confounded) }
-
-  reported =
-    peak.for_survey(packer.sample, person_of, person_count) else fail FitError.not_converged
-  lone = plan.lone_parameters(counted)
-  Fit { ..Fit.from_peak(reported, units, layout, plan, lone), filled }
+  match take outcome {
+    // These are wrong even with every gap filled, so they have to be mended first.
+    :failed(reason) if reason is :no_effect(_) | :confounded(_) => fail reason
+    // Any peak or other failure would rest on the filled values alone, and so would mislead.
+    _ if not confounded_when_whole.is_empty() => fail :confounded(confounded_when_whole)
+    :failed(reason) => fail reason
+    :found(peak, units) => (peak, units)
+  }
 }
 
 // Wherever it's put, a record with a factor of 0 changes nothing in a fit that succeeds.
