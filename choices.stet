@@ -11,6 +11,7 @@ part responses
 part people
 part gaps
 part design
+part plan
 part layout
 part fitting
 part survey_fitting
