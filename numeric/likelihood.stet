@@ -19,6 +19,8 @@ pub type Sample {
   // The nests below this index have their dissimilarities in a point, and the others here.
   pub readonly nest_count: Size,
   known_dissimilarities: List<F64>,
+  // Whether some menu has a factor other than 1.
+  pub readonly has_factors: Bool = false,
   pub readonly row_count: Size = 0,
   values: List<F64> = [],
   // There's one for each row, less that of the chosen option, or else there are none.
@@ -100,12 +102,11 @@ pub fn Sample.add(
   }
 
   @menus.push(Menu { start: first_group, end: @groups.size, factor })
+  if factor != 1.0 { @has_factors = true }
 }
 
-pub fn Sample.has_factors(self) -> Bool { @menus.any(menu => menu.factor != 1.0) }
-
 pub fn Sample.without_factors(self) -> Sample {
-  Sample { ..self, menus: @menus.map(menu => Menu { ..menu, factor: 1.0 }) }
+  Sample { ..self, has_factors: false, menus: @menus.map(menu => Menu { ..menu, factor: 1.0 }) }
 }
 
 pub fn Sample.total_factor(self) -> F64 { math.sum_of(@menus, menu => menu.factor) }
@@ -147,11 +148,13 @@ pub fn Sample.least_dissimilarity(self, point: [F64]) -> F64 {
 
 // Whether the number at this index of a point has any effect on any menu.
 pub fn Sample.depends_on(self, k: Size) -> Bool {
-  if k < @width {
-    not @magnitudes(k).is_empty()
-  } else {
-    @groups.any(group => group.nest == k - @width)
+  if k >= @width { return @groups.any(group => group.nest == k - @width) }
+
+  for at in 0..@row_count {
+    if @row(at)[k] != 0.0 { return true }
   }
+
+  false
 }
 
 // Returns the sizes of a column's values, apart from its zeros.
@@ -172,7 +175,7 @@ pub fn Sample.rescale(edit self, column: Size) -> F64 {
 
 // A row counts by its factor, so that dividing a menu's among copies doesn't change the path.
 fn Sample.median_magnitude(self, column: Size) -> F64? {
-  if @has_factors() {
+  if @has_factors {
     var counted = List<(F64, F64)>()
     @visit_rows((row, factor) => {
       if row[column] != 0.0 { counted.push((row[column].abs(), factor)) }

@@ -31,7 +31,7 @@ pub type Obstacle =
 // Only the numbers whose indexes are in `free` move from where they start. A survey has
 // `maximize_survey` instead.
 pub fn maximize(sample: Sample, start: [F64], free: [Size]) -> Peak fails Obstacle {
-  require not sample.has_factors()
+  require not sample.has_factors
 
   claim if succeeds { newton.is_peak(sample, result.point, free) }
   claim if succeeds {
